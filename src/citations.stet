@@ -1,0 +1,85 @@
+// Works out which documents one entry in a list of references stands for.
+import ./names { DraftName, Name }
+
+// In `[RFC2119] Bradner, S., "Key words", RFC 2119.`, the label is RFC2119 and the body is the
+// rest.
+pub data Citation { label: Text, body: Text }
+
+// Adds the entry's next line. A name or an address that's wrapped breaks after a hyphen or a slash.
+pub fn Citation.add_line(edit self, line: Str) {
+  if not (@body.is_empty() or @body.ends_with("-") or @body.ends_with("/")) { @body.push(' ') }
+  @body.add(line.words().list().join(" ").replace("“", "\"").replace("”", "\""))
+}
+
+// An entry for a BCP or an STD may stand for several documents.
+pub fn Citation.documents(self) -> List<Name> {
+  // No entry is dropped for being hard to read.
+  claim not result.is_empty()
+
+  found = @drafts_and_rfcs()
+  if found.is_empty() { [:outside(@title())] } else { found }
+}
+
+// The body is trusted before the label, since authors keep a label when they update its entry.
+pub fn Citation.drafts_and_rfcs(self) -> List<Name> {
+  details = split_off_spans(split_off_spans(@body, '"', '"').rest, '<', '>')
+  in_body = details.rest.split(',').list().flat_map(field => named_in_field(field))
+  if not in_body.is_empty() { return in_body }
+  if named_by_label(@label) is some(name) { return [name] }
+  details.spans.filter_map(address => named_by_address(address))
+}
+
+// Labels such as [1] differ from draft to draft, so an outside document goes by its title.
+fn Citation.title(self) -> Text {
+  if split_off_spans(@body, '"', '"').spans.first() is some(title) and not title.is_blank() {
+    return title.trim().trim_suffix(",")
+  }
+
+  if @body.is_empty() { @label } else { @body }
+}
+
+type Split { spans: List<Text>, rest: Text }
+
+// Takes out what's between each `open` and its `close`, and leaves a comma in its place.
+fn split_off_spans(text: Str, open: Ascii, close: Ascii) -> Split {
+  var split = Split { spans: [], rest: "" }, left = text
+  while left.cut(open) is (before, some(opened)) and opened.cut(close) is (span, some(after)) {
+    split.spans.push(span)
+    split.rest.add("{before},")
+    left = after
+  }
+
+  split.rest.add(left)
+  split
+}
+
+const word_separators = ascii_set(" ();:")
+
+// An RFC has to begin its field, since one that's further in is a remark, as in "obsoletes RFC
+// 822".
+fn named_in_field(field: Str) -> List<Name> {
+  words = field.split_in(word_separators)
+    .map(word => word.trim_end_chars("."))
+    .filter(word => not word.is_empty())
+  if names.parse_rfc(words.first_items(2).join(" ")) is some(number) { return [:rfc(number)] }
+  if names.parse_rfc(words.first() else return []) is some(number) { return [:rfc(number)] }
+  words.filter_map(word => Name.draft(try names.parse_draft(word)))
+}
+
+fn named_by_label(label: Str) -> Name? {
+  lower = label.lower_ascii()
+  rest = lower.strip_prefix("i-d.") else return named_by_word(label)
+
+  // Such a label has no revision, so digits at its end are part of the name.
+  :draft(try DraftName.of("draft-{rest.trim_prefix("draft-")}"))
+}
+
+fn named_by_address(address: Str) -> Name? {
+  unwrapped = address.replace(" ", "")
+  named_by_word(try unwrapped.cut('#').0.trim_end_chars("/").split('/').last())
+}
+
+fn named_by_word(word: Str) -> Name? {
+  if names.parse_rfc(word) is some(number) { return :rfc(number) }
+  :draft(try names.parse_draft(word))
+}

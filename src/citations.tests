@@ -1,0 +1,53 @@
+// The documents that an entry with this label and these lines stands for.
+fn cited(label: Str, lines: [Str]) -> Text {
+  var citation = Citation { label, body: "" }
+  for line in lines { citation.add_line(line) }
+  citation.documents().map(name => "{name}").join(" + ")
+}
+
+test "an RFC is found by its number, in old and new styles" {
+  body = each(
+    `Postel, J., "TCP", STD 7, RFC 793, DOI 10.17487/RFC0793, September 1981.`,
+    `Postel, J., "TCP," RFC-793, 1981.`,
+    `Postel, J., “TCP”, RFC 793 (September 1981)`,
+    `Postel, J., "TCP", RFC793 September 1981`,
+    `Postel, J., "The "TCP" protocol", RFC 793.`,
+  )
+  expect cited("1", [body]) == "RFC 793"
+}
+
+test "a document that's named in a title or a remark isn't cited" {
+  expect cited("1", [`Leiba, B., "Case, RFC 2119, and draft-a-b", RFC 8174, updates RFC 2119.`])
+    == "RFC 8174"
+}
+
+test "a name may be wrapped" {
+  expect cited("A", [`"A", Work in Progress, Internet-Draft, draft-`, "ietf-a-", "b-03, May 2026."])
+    == "draft-ietf-a-b"
+  expect cited("A", [`"A", RFC`, "9000, May 2021."]) == "RFC 9000"
+  expect cited("A", [`"A", draft-a-b-03.txt (work in`, "progress), May 2016."]) == "draft-a-b"
+}
+
+test "a BCP stands for each of its RFCs" {
+  lines: [Str] = [
+    "Best Current Practice 14, <https://rfcs.example/info/bcp14>.",
+    `Bradner, S., "Key words", BCP 14, RFC 2119, March 1997.`,
+    `Leiba, B., "Ambiguity", BCP 14, RFC 8174, May 2017.`,
+  ]
+  expect cited("BCP14", lines) == "RFC 2119 + RFC 8174"
+}
+
+test "the body counts first, then the label, and then an address" {
+  expect cited("I-D.a-b", [`"A", RFC 9000, <https://x.example/rfc1>.`]) == "RFC 9000"
+  expect cited("I-D.a-802-11", [`"A", <https://x.example/rfc1>.`]) == "draft-a-802-11"
+  expect cited("RFC0793", []) == "RFC 793"
+  expect cited("A", [`"A", <https://x.example/doc/draft-a-`, "b-01/#top>."]) == "draft-a-b"
+}
+
+test "any other entry is an outside document" {
+  expect cited("U", [`Unicode, "The Unicode`, `Standard", 2024.`]) == `"The Unicode Standard"`
+  expect cited("ISO", ["ISO 8601,   see also RFC 3339"]) == `"ISO 8601, see also RFC 3339"`
+  expect cited("RFCXXXX", []) == `"RFCXXXX"`
+}
+
+test "any text can be read" (label: Text, line: Text) { expect cited(label, [line]) != "" }
