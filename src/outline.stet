@@ -1,0 +1,74 @@
+// The layout of a draft's plain text: its pages, and the lines that could be headings.
+
+pub data Line { indent: Size, text: Str, follows_gap: Bool }
+
+// Returns the lines that aren't blank, without the footers and headers of the pages.
+pub fn content_lines(draft: Str) -> List<Line> {
+  var lines = List<Line>(), follows_gap = true, is_top_of_page = false
+  for raw in draft.lines() {
+    if raw.has('\u{c}') { is_top_of_page = true }
+    line = raw.trim_start_chars("\u{c}")
+    text = line.trim()
+    if text.is_empty() {
+      follows_gap = true
+    } else if is_footer(text) {
+      is_top_of_page = true
+    } else {
+      if not (is_top_of_page and is_header(line)) {
+        lines.push(Line { indent: line.size - line.trim_start().size, text, follows_gap })
+        follows_gap = false
+      }
+
+      is_top_of_page = false
+    }
+  }
+
+  lines
+}
+
+fn is_footer(text: Str) -> Bool {
+  (_, some(page)) = text.cut_last_text("[Page ") else return false
+  (page.strip_suffix("]") else return false).trim().to_int() is not none
+}
+
+// A header has columns, unlike the rest of a citation that's carried over from the page before.
+fn is_header(line: Str) -> Bool {
+  lower = line.trim_start().lower_ascii()
+  (lower.starts_with("internet") or lower.starts_with("draft")) and lower.contains("  ")
+}
+
+// `number` is like "9.1" or "A", or is empty. `words` are the title's, in lower case.
+pub data Heading { number: Text, words: List<Text> }
+
+const title_separators = ascii_set(" \t:()-/,")
+
+// Reads the line as a heading. Whether it is one depends on what's around it.
+pub fn Line.as_heading(self) -> Heading {
+  parts = @text.trim_prefix("Appendix ").words_n(2)
+  is_appendix = @text.starts_with("Appendix ")
+  (number, title) = if parts is [first, rest] and (is_appendix or is_section_number(first)) {
+    (first.trim_suffix("."), rest)
+  } else {
+    ("", @text)
+  }
+
+  words = title.trim_suffix(".").split_in(title_separators).filter(word => not word.is_empty())
+  Heading { number, words: words.map(word => word.lower_ascii()) }
+}
+
+// "9", "9.1." and "A.1" are numbers. "A." is more often an author's initial, and "1997." a year.
+fn is_section_number(word: Str) -> Bool {
+  parts = word.trim_suffix(".").split('.').list()
+  has_letter = parts.size > 1 and parts[0].size == 1 and parts[0][0] is 'A'..='Z'
+  numbers = if has_letter { parts[1..] } else { parts[..] }
+  numbers.all(part => 1 <= part.size <= 2 and part.bytes.all(c => c.is_digit()))
+}
+
+pub fn Heading.is_below(self, other: Heading) -> Bool { @number.starts_with("{other.number}.") }
+
+// A line in a table of contents ends with a page number.
+pub fn Line.is_in_contents(self) -> Bool {
+  @text.bytes.last() is some(last)
+    and last.is_digit()
+    and (@text.contains("..") or @text.contains(". ."))
+}
