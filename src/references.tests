@@ -1,0 +1,159 @@
+fn listed(draft: Str) -> Text { required_by(draft).names.map(name => "{name}").join(", ") }
+
+const paginated = """
+  Table of Contents
+
+     1.  Introduction  . . . . . . . . . . . . . . . . . . . . . . . .   2
+     2.  References  . . . . . . . . . . . . . . . . . . . . . . . . .   2
+       2.1.  Normative References  . . . . . . . . . . . . . . . . . .   2
+       2.2.  Informative References  . . . . . . . . . . . . . . . . .   3
+
+  1.  Introduction
+
+     [RFC1000] is only mentioned here.
+
+  2.  References
+
+  2.1.  Normative References
+
+     [I-D.ietf-a]
+                Author, A., "A", Work in Progress, Internet-Draft, draft-
+
+  Author                     Expires 9 July 2027                  [Page 2]
+  \u{c}
+  Internet-Draft                     B                        January 2027
+
+                ietf-renamed-03, 1 May 2026.
+
+     [IEEE]     IEEE, "Floating-Point Arithmetic", 2019,
+                [Online].
+
+     [RFC2119]  Bradner, S., "Key words", BCP 14, RFC 2119, March 1997.
+
+  2.2.  Informative References
+
+     [RFC3000]  Author, A., "Reading", RFC 3000, May 2001.
+
+  Appendix A.  Changes
+
+     1.  Sorted the normative references
+
+     [RFC4000] was dropped.
+  """
+
+test "the required references are found, across a page break" {
+  expect listed(paginated.replace("\n", each("\n", "\r\n")))
+    == `draft-ietf-renamed, "Floating-Point Arithmetic", RFC 2119`
+  expect not required_by(paginated).is_unsorted
+}
+
+test "a list may have subsections, and ends at any other heading" {
+  ending = each("9.2.  Other", "10.  IANA", "Appendix A.  More", "Authors' Addresses", "Change Log")
+  draft = "9.1.  Normative References\n   [RFC1]\n9.1.1.  More\n   [RFC2]\n{ending}\n   [RFC3]"
+  expect listed(draft) == "RFC 1, RFC 2"
+}
+
+test "entries may be flush with their heading" {
+  draft = """
+    Normative References:
+    These are needed.
+    [1] A, "A", RFC
+    791,
+    12 May 1981.
+    [2] B, "B",
+    RFC 792.
+    Acknowledgments
+    [3] C, "C", RFC 793.
+    """
+  expect listed(draft) == "RFC 791, RFC 792"
+}
+
+test "a list that isn't sorted is all required" {
+  heading = each("7.  References", "7.  Normative and Informative References")
+  expect required_by("{heading}\n\n   [RFC1]\n\n7.1.  URIs\n\n   [1] https://a.example")
+    == Required { names: [:rfc(1)], is_unsorted: true }
+}
+
+test "a section of the body that's called References isn't a list" {
+  expect listed("2.  References\n   [RFC1] has links.\n9.  Normative References\n   [RFC2]")
+    == "RFC 2"
+}
+
+test "a plain heading inside the background reading is background too" {
+  expect listed("9.  Informative References\n9.1.  References\n   [RFC1]") == ""
+}
+
+test "below References, a heading needn't repeat that word" {
+  draft = """
+    3.  Normative Language
+       [RFC1] has the key words.
+    9.  References
+    9.1.  Informative Documents
+       [RFC2]
+    9.2.  Normative Documents
+       [RFC3]
+    9.2.1.  Non-IETF Documents
+       [RFC4]
+    """
+  expect listed(draft) == "RFC 3, RFC 4"
+}
+
+test "a heading in a change log doesn't hide the list" {
+  expect listed("9.  References\n   [RFC1]\nA.1.  Changes to Normative References\n   None.")
+    == "RFC 1"
+}
+
+test "a draft may require nothing" {
+  draft = each("", "1.  Introduction\n   [RFC1]", "9.  Normative References\n\n   None.")
+  expect required_by(draft) == Required { names: [] }
+}
+
+test "a list that can't be read isn't taken for an empty one" {
+  expect required_by("9.  Normative References\n\n   1. A, \"A\", RFC 791.") fails Illegible {}
+}
+
+table RequiredTitle | text: Str {
+  normative         | "Normative References"
+  capitals          | "NORMATIVE REFERENCES"
+  required          | "Required References"
+  bracketed         | "References (Normative)"
+}
+
+table BackgroundTitle | text: Str {
+  informative         | "Informative References"
+  informational       | "Informational References"
+  non_normative       | "Non-Normative References"
+  reading             | "Background Reading"
+}
+
+type Number = Int where 1 <= it <= 20
+
+test "background reading is never required, wherever a page breaks" (
+  required: List<Number>,
+  background: List<Number>,
+  titles: (RequiredTitle, BackgroundTitle),
+  is_numbered: Bool,
+  is_background_first: Bool,
+  break_after: u8,
+) {
+  var sections = [(titles.0.text, required), (titles.1.text, background)]
+  if is_background_first { sections.reverse() }
+
+  var lines: List<Text> = ["8.  References", ""]
+  for at, (title, numbers) in sections {
+    lines.append([if is_numbered { "8.{at + 1}.  {title}" } else { "   {title}" }, ""])
+    for number in numbers {
+      lines.append(["   [X]  Author, A., \"About RFC 99\", RFC", "        {number}, 2001.", ""])
+    }
+  }
+
+  page_break = "\nAuthor   Expires 2027   [Page 4]\n\u{c}\nInternet-Draft   A   May 2026\n"
+  lines.insert(Int(break_after) % lines.size, page_break)
+  expect required_by(lines.join("\n")).names == Set.of(required).keys().map(n => Name.rfc(n))
+}
+
+test "a damaged draft doesn't crash the reader" (at: u16, length: u8, inserted: Text) {
+  start = Int(at) % paginated.size
+  end = min(start + length, paginated.size)
+  _ = required_by("{paginated[..start]}{inserted}{paginated[end..]}") catch Illegible(_) { return }
+}
