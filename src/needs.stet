@@ -16,3 +16,57 @@ pub spec fn Needs.leads(self, from: Int, to: Int, chain: [Size]) -> Bool {
     and (every document in chain { document < @direct.size })
     and every at in 1..chain.size { @direct[chain[at - 1]].has(chain[at]) }
 }
+
+// Returns `start` and all that it needs, however indirectly, nearest first.
+pub fn Needs.reached_from(self, start: Size) -> List<Size> {
+  require start < @size()
+  claim every document in result { document < @size() }
+  claim every to: Size, chain: [Size] {
+    if @leads(start, to, chain) { result.has(to) }
+  }
+
+  var is_found = List.filled(@size(), false), found: List<Size> = [start], done = 0
+  is_found[start] = true
+  while done < found.size {
+    invariant is_found.size == @size() and found.has(start)
+    invariant every document in found { document < @size() }
+    invariant every document in 0..@size() {
+      if is_found[document] { found.has(document) }
+    }
+
+    invariant every at in 0..done {
+      every needed in @direct[found[at]] { is_found[needed] }
+    }
+
+    for needed in @direct[found[done]] {
+      if not is_found[needed] {
+        is_found[needed] = true
+        found.push(needed)
+      }
+    }
+
+    done += 1
+  }
+
+  prove every to: Size, chain: [Size] {
+    if @leads(start, to, chain) { found.has(to) }
+  } by {
+    stays_inside(self, found, start, to, chain)
+  }
+
+  found
+}
+
+// A chain can't leave a set of documents that has all that they need.
+proof fn stays_inside(needs: Needs, set: [Size], from: Size, to: Size, chain: [Size]) {
+  require set.has(from)
+  require every document in set {
+    document < needs.size() and every needed in needs.direct[document] { set.has(needed) }
+  }
+
+  claim if needs.leads(from, to, chain) { set.has(to) }
+
+  if chain.size > 1 {
+    stays_inside(needs, set, from, chain[chain.size - 2], chain[..chain.size - 1])
+  }
+}
