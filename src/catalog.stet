@@ -51,3 +51,12 @@ pub fn Catalog.current(self, start: Name) -> Current {
 
 // Every name that was gathered, in the order of a report.
 pub fn Catalog.names(self) -> List<Name> { @records.keys().sorted_by(name => name.sort_key()) }
+
+// The other documents that one requires, each once and by its current name.
+pub fn Catalog.required_by(self, citing: Current) -> List<Current> {
+  var required = citing.document.required.names.map(name => @current(name))
+  required.retain(other => other.name != citing.name)
+  required.sort_by(other => other.name.sort_key())
+  required.dedup()
+  required
+}
