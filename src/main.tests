@@ -93,6 +93,9 @@ test "the chair gets waves, circles and blockers" {
     Blockers, by the drafts that each would free
       draft-c frees 2 of the 2 that it holds up: draft-a, draft-b
 
+    Warnings
+      draft-new has no required references that could be found
+
     Renamed or published
       draft-done is now RFC 7
       draft-old is now draft-new
@@ -133,6 +136,17 @@ test "what can't be fetched is a blocker, and the exit code says so" {
     """
   with_servers(() => {
     expect run_command("draft-a") == CommandResult { exit_code: 1, stdout: expected }
+  })
+}
+
+test "a less mature RFC is a warning and no blocker, even behind a draft's name" {
+  add_draft("draft-a", "approved", "draft-done RFC7")
+  add_published("draft-done", 7)
+  add_rfc(7, "INFORMATIONAL")
+  with_servers(() => {
+    run = run_command("draft-a")
+    expect run.exit_code == 0 and run.stdout.contains("draft-a: ready, in wave 1")
+    expect run.stdout.count("draft-a requires RFC 7, which is less mature") == 1
   })
 }
 

@@ -4,12 +4,17 @@ import ./catalog { Catalog }
 import ./documents { Document, Stage }
 import ./names { Name }
 import ./plan { Plan }
+import ./warnings
 
 pub fn write(asked: [Name], known: Catalog, schedule: Plan) -> Text {
   sections = [
     section("Your drafts", Set.of(asked).keys().map(name => verdict(name, known, schedule))),
     section("Publication waves", wave_lines(schedule)),
     section("Blockers, by the drafts that each would free", blocker_lines(schedule)),
+    section(
+      "Warnings",
+      schedule.pending.flat_map(each => warnings.about(each, known.required_by(each))),
+    ),
     section("Renamed or published", moved_lines(known)),
   ]
   sections.filter(text => not text.is_empty()).join("\n")
