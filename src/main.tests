@@ -1,7 +1,9 @@
 // These tests run the real main against two fake servers, on a simulated network and clock.
 import json
+import ./model { Number, document_count }
 import server/scenarios {
-  CommandResult, FakeResponse, PeerRequest, Peers, peer_address, run_command,
+  CommandResult, FakeResponse, PeerRequest, Peers, peer_address, run_command, set_peer,
+  start_command,
 }
 
 with scenarios
@@ -167,4 +169,92 @@ test "a wrong command line or setting fetches nothing" {
   })
 
   expect Peers.asked.is_empty()
+}
+
+// ## When a server fails
+
+// draft-a is ready if every call works.
+fn add_ready_drafts() {
+  add_draft("draft-a", "approved", "draft-b draft-old RFC7")
+  add_draft("draft-b", "approved", "draft-a RFC8")
+  add_draft("draft-new", "approved", "RFC7")
+  add_replaced("draft-old", "draft-new")
+  add_rfc(7)
+  add_rfc(8)
+}
+
+test "the RFCs on a server that doesn't answer are blockers" {
+  add_ready_drafts()
+  with_servers(() => {
+    set_peer("rfcs", each(:down, :stall, :drop, :status(500), :status(503), :status(403)))
+    run = run_command("draft-a")
+    expect run.exit_code == 1 and run.stderr == ""
+    expect run.stdout.contains("draft-a: approved; held up by RFC 7, RFC 8\n")
+  })
+}
+
+test "whatever fails, the report is either whole, or says so and doesn't call the draft ready" {
+  add_ready_drafts()
+  with_servers(() => {
+    whole = run_command("draft-a")
+    expect whole.exit_code == 0 and whole.stdout.contains("draft-a: ready, in wave 2")
+
+    set_peer(each("drafts", "rfcs"), :flaky(30))
+    run = simulate(only: [], () => run_command("draft-a"))
+    if run != whole {
+      expect run.exit_code == 1 and run.stdout.contains("can't be fetched")
+      expect not run.stdout.contains("draft-a: ready")
+    }
+  })
+}
+
+test "a report that nobody reads is lost, and the exit code says so" {
+  with_servers(() => {
+    process = start_command("draft-a")
+    process.close_output()
+    expect process.wait_for_exit(1m) == 3
+  })
+}
+
+// ## Any working group
+
+type Fate = approved | active | expired | missing | published
+
+test "each verdict matches a plain model, whatever the old names and the background reading" (
+  fates: [Fate; document_count],
+  required: List<(Number, Number, Bool)>,
+  background: List<(Number, Number)>,
+) {
+  all = List.filled_by(document_count, at => at)
+  for at, fate in fates {
+    add_replaced("draft-old{at}", "draft-d{at}")
+    cited = required
+      .filter(link => link.0 == at)
+      .map(((_, to, is_old)) => if is_old { "draft-old{to}-00" } else { "draft-d{to}" })
+    reading = background.filter(link => link.0 == at).map(link => "draft-d{link.1}")
+    if fate == :published {
+      add_published("draft-d{at}", at + 1)
+      add_rfc(at + 1)
+    } else if fate != :missing {
+      add_draft("draft-d{at}", fate.name, cited.join(" "), reading.join(" "))
+    }
+  }
+
+  followed = required.filter(link => fates[link.0] is not (:missing | :published))
+  leads = model.closure(followed.map(link => (link.0, link.1)))
+  with_servers(() => {
+    run = run_command(all.map(at => "draft-d{at}").join(" "))
+    expect run.exit_code == if fates.has(:missing) { 1 } else { 0 }
+    for at, fate in fates {
+      blockers = all.filter(
+        other => other != at and leads[at][other] and fates[other] is :active | :expired | :missing
+      )
+      verdict = run.stdout.lines()[at + 1]
+      expect (verdict.cut_text("; held up by ").1 else "")
+        == blockers.map(other => "draft-d{other}").join(", ")
+      expect verdict.contains(": ready") == (fate == :approved and blockers.is_empty())
+      expect run.stdout.count("    draft-d{at}: ") == if fate == :published { 0 } else { 1 }
+      expect not run.stdout.contains("draft-old{at}: ")
+    }
+  })
 }
