@@ -1,0 +1,1 @@
+{"doc_id": "RFC9901", "status": "PROPOSED STANDARD", "obsoleted_by": []}

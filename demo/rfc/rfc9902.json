@@ -1,0 +1,1 @@
+{"doc_id": "RFC9902", "status": "INFORMATIONAL", "obsoleted_by": []}

@@ -1,0 +1,1 @@
+{"name": "draft-lee-keys", "state": "replaced", "replaced_by": "draft-tide-keys"}

@@ -1,0 +1,1 @@
+{"name": "draft-tide-ids", "state": "published", "rfc": 9901}

@@ -1,0 +1,1 @@
+{"name": "draft-tide-units", "state": "approved", "rev": "02", "intended_std_level": "Proposed Standard"}
