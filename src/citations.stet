@@ -61,9 +61,9 @@ fn named_in_field(field: Str) -> List<Name> {
   words = field.split_in(word_separators)
     .map(word => word.trim_end_chars("."))
     .filter(word => not word.is_empty())
-  if names.parse_rfc(words.first_items(2).join(" ")) is some(number) { return [:rfc(number)] }
-  if names.parse_rfc(words.first() else return []) is some(number) { return [:rfc(number)] }
-  words.filter_map(word => Name.draft(try names.parse_draft(word)))
+  drafts = words.filter_map(word => Name.draft(try names.parse_draft(word)))
+  rfc = names.parse_rfc(words.first_items(2).join(" ")) else names.parse_rfc(words.first() else "")
+  if rfc is some(number) { [Name.rfc(number)] + drafts } else { drafts }
 }
 
 fn named_by_label(label: Str) -> Name? {

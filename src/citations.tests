@@ -37,6 +37,10 @@ test "a BCP stands for each of its RFCs" {
   expect cited("BCP14", lines) == "RFC 2119 + RFC 8174"
 }
 
+test "an RFC doesn't hide a draft that's cited beside it" {
+  expect cited("A", [`"A", RFC 793; draft-a-b-03.`]) == "RFC 793 + draft-a-b"
+}
+
 test "the body counts first, then the label, and then an address" {
   expect cited("I-D.a-b", [`"A", RFC 9000, <https://x.example/rfc1>.`]) == "RFC 9000"
   expect cited("I-D.a-802-11", [`"A", <https://x.example/rfc1>.`]) == "draft-a-802-11"
