@@ -18,3 +18,35 @@
 5. A reference that can't be fetched remains a blocker.
 6. A draft is never called ready while anything that it needs, however indirectly, is a blocker.
 7. The blocker at the top of the list is one whose completion frees the most drafts.
+
+## Other rules
+**References**
+- A reference is required if it's under a heading such as "Normative References". If a draft has
+  only a plain "References", all of those are required, with a warning.
+- An entry begins with a `[label]`. A list that seems to cite something but has no such entry makes
+  its draft a blocker. A draft with no required references gets a warning.
+- An entry stands for the RFCs and drafts in its body, outside its title. Failing that, its label
+  decides, and then its address. Any other entry is an outside document, which goes by its title.
+- A citation's revision is ignored, and the current one is read. Two digits at the end of a name are
+  taken for a revision, so a name that really ends in two has to be written with its revision.
+- The references of an expired or withdrawn draft are followed. Those of an RFC aren't.
+- A draft that cites itself, under any of its names, doesn't wait for itself.
+
+**Statuses**
+- A draft has expired when its server says so. No date is compared.
+- A draft has one replacement at most. A loop of replacements is one blocker, which goes by the first
+  of its names in alphabetical order.
+- An obsolete RFC is still published, so it doesn't block. The warning names its direct successors.
+- From most mature to least, the levels are Internet Standard, Draft Standard, Proposed Standard, and
+  the rest. Anything may require a Best Current Practice, which itself expects a Proposed Standard.
+
+**Ranking**
+- A blocker doesn't hold up itself, and a draft that it frees may still have its own work to finish.
+- Ties go to the blocker that holds up more drafts, and then by name. One that holds up none appears
+  only in the waves.
+
+**Fetching**
+- Eight calls are made at a time. Each has 20 seconds, and up to three attempts if the server is busy
+  or doesn't answer. Up to five redirects are followed, and only below the server's address.
+- A text can't be used if it's over 16 MiB, is HTML, or lacks its own name or the words
+  "Internet-Draft". One that's sent with no length has to reach the authors' addresses.
