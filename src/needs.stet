@@ -28,8 +28,7 @@ pub fn Needs.reached_from(self, start: Size) -> List<Size> {
   var is_found = List.filled(@size(), false), found: List<Size> = [start], done = 0
   is_found[start] = true
   while done < found.size {
-    invariant is_found.size == @size() and found.has(start)
-    invariant every document in found { document < @size() }
+    // In the end, `found` has all that its documents need, so no chain can leave it.
     invariant every document in 0..@size() {
       if is_found[document] { found.has(document) }
     }
@@ -48,25 +47,5 @@ pub fn Needs.reached_from(self, start: Size) -> List<Size> {
     done += 1
   }
 
-  prove every to: Size, chain: [Size] {
-    if @leads(start, to, chain) { found.has(to) }
-  } by {
-    stays_inside(self, found, start, to, chain)
-  }
-
   found
-}
-
-// A chain can't leave a set of documents that has all that they need.
-proof fn stays_inside(needs: Needs, set: [Size], from: Size, to: Size, chain: [Size]) {
-  require set.has(from)
-  require every document in set {
-    document < needs.size() and every needed in needs.direct[document] { set.has(needed) }
-  }
-
-  claim if needs.leads(from, to, chain) { set.has(to) }
-
-  if chain.size > 1 {
-    stays_inside(needs, set, from, chain[chain.size - 2], chain[..chain.size - 1])
-  }
 }

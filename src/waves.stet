@@ -62,6 +62,7 @@ pub proof fn circles_stay_together(
   require is_in_order(needs, places), needs.leads(a, b, there), needs.leads(b, a, back)
   claim places[a] == places[b]
 
+  // Neither can come before the other.
   none_comes_early(needs, places, a, b, there)
   none_comes_early(needs, places, b, a, back)
 }
