@@ -1,6 +1,7 @@
 // These tests run the real main against two fake servers, on a simulated network and clock.
 import json
 import ./model { Number, document_count }
+import ./working_group { WorkingGroup }
 import server/scenarios {
   CommandResult, FakeResponse, PeerRequest, Peers, peer_address, run_command, set_peer,
   start_command,
@@ -256,5 +257,87 @@ test "each verdict matches a plain model, whatever the old names and the backgro
       expect run.stdout.count("    draft-d{at}: ") == if fate == :published { 0 } else { 1 }
       expect not run.stdout.contains("draft-old{at}: ")
     }
+  })
+}
+
+// Each draft also cites all that it doesn't require, as background reading.
+fn add_working_group(group: WorkingGroup) {
+  for at, fate in group.fates {
+    name = "draft-d{at}"
+    cited = group.required.filter(link => link.0 == at).map(link => "draft-d{link.1}-01")
+    others = List.filled_by(document_count, other => "draft-d{other}-01")
+    reading = others.filter(other => not cited.has(other)).join(" ")
+    match fate {
+      :approved => add_draft(name, "approved", cited.join(" "), reading)
+      :active => add_draft(name, "active", cited.join(" "), reading)
+      :expired => add_draft(name, "expired", cited.join(" "), reading)
+      :withdrawn => add_draft(name, "withdrawn", cited.join(" "), reading)
+      :textless => {
+        add_draft(name, "approved")
+        _ = Peers.files.swap_remove("drafts/text/{name}-02.txt")
+      }
+      :missing => {}
+      :replaced(next) => add_replaced(name, "draft-d{next}")
+      :published(is_on_server) => {
+        add_published(name, at + 1)
+        if is_on_server { add_rfc(at + 1) }
+      }
+    }
+  }
+}
+
+// The lines under one of a report's titles.
+fn part(printed: Str, title: Str) -> List<Text> {
+  found = printed.split_text("\n\n").first_where(text => text.starts_with(title)) else return []
+  found.lines()[1..].map(line => "{line.trim_prefix("  ")}")
+}
+
+fn expect_models_report(group: WorkingGroup) {
+  add_working_group(group)
+  expected = group.outcome()
+  with_servers(() => {
+    run = run_command(group.asked.map(at => "draft-d{at}").join(" "))
+    expect run.exit_code == expected.exit_code() and run.stderr == ""
+    expect part(run.stdout, "Your drafts") == expected.verdicts()
+    expect part(run.stdout, "Publication waves") == expected.waves()
+    expect part(run.stdout, "Blockers") == expected.ranking()
+    expect part(run.stdout, "Renamed or published") == expected.renames()
+  })
+
+  expect Set.of(Peers.asked).size == Peers.asked.size
+}
+
+// Most drafts are approved unless they're changed, since that's where a wrong "ready" could hide.
+test "the verdicts, waves, circles, ranking and renames match a plain model" (
+  changes: [(Number, working_group.Fate); 4],
+  successors: [(Number, Number)?; 3],
+  required: [(Number, Number)?; 18],
+  asked: [Number; 3],
+) {
+  var fates = [working_group.Fate.approved; document_count]
+  for (at, fate) in changes { fates[at] = fate }
+  for (at, next) in successors.filter_map(pair => pair) { fates[at] = :replaced(next) }
+  expect_models_report(WorkingGroup {
+    fates,
+    required: required.filter_map(link => link),
+    asked: copy asked[..],
+  })
+}
+
+test "a chain of replacements can close a circle, and a loop or a lost text holds it up" {
+  last: working_group.Fate = each(:textless, :replaced(5), :replaced(6), :published(false))
+  expect_models_report(WorkingGroup {
+    fates: [:approved, :replaced(2), :replaced(3), :approved, :replaced(6), :replaced(4), last],
+    required: [(0, 1), (0, 2), (3, 0), (3, 1), (3, 5), (0, 6)],
+    asked: [1, 0],
+  })
+}
+
+// Generated groups seldom have this shape.
+test "the blocker that frees the most is printed first, though others hold up more" {
+  expect_models_report(WorkingGroup {
+    fates: [:active, :missing, :expired, :approved, :approved, :approved, :approved],
+    required: [(3, 0), (3, 1), (4, 3), (5, 2)],
+    asked: [4, 5],
   })
 }
