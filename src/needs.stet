@@ -17,6 +17,11 @@ pub spec fn Needs.leads(self, from: Int, to: Int, chain: [Size]) -> Bool {
     and every at in 1..chain.size { @direct[chain[at - 1]].has(chain[at]) }
 }
 
+// Whether `from` is `to` or needs it, however indirectly.
+pub spec fn Needs.reaches(self, from: Int, to: Int) -> Bool {
+  any chain: [Size] { @leads(from, to, chain) }
+}
+
 // Returns `start` and all that it needs, however indirectly, nearest first.
 pub fn Needs.reached_from(self, start: Size) -> List<Size> {
   require start < @size()
@@ -25,9 +30,18 @@ pub fn Needs.reached_from(self, start: Size) -> List<Size> {
     if @leads(start, to, chain) { result.has(to) }
   }
 
+  claim every document in result { @reaches(start, document) }
+  claim result.all_distinct(document => document)
+
   var is_found = List.filled(@size(), false), found: List<Size> = [start], done = 0
   is_found[start] = true
+  spec var chains: [[Size]] = [[start]]  // the way by which each document was found
   while done < found.size {
+    invariant chains.size == found.size
+    invariant every at, chain in chains { @leads(start, found[at], chain) and chain.size <= at + 1 }
+    invariant every document in found { is_found[document] }
+    invariant found.all_distinct(document => document)
+
     // In the end, `found` has all that its documents need, so no chain can leave it.
     invariant every document in 0..@size() {
       if is_found[document] { found.has(document) }
@@ -38,9 +52,18 @@ pub fn Needs.reached_from(self, start: Size) -> List<Size> {
     }
 
     for needed in @direct[found[done]] {
+      invariant chains.size == found.size
+      invariant every at, chain in chains {
+        @leads(start, found[at], chain) and chain.size <= at + 1
+      }
+
+      invariant every document in found { is_found[document] }
+      invariant found.all_distinct(document => document)
+
       if not is_found[needed] {
         is_found[needed] = true
         found.push(needed)
+        spec chains = chains + [chains[done] + [needed]]
       }
     }
 

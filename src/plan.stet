@@ -17,8 +17,9 @@ pub type Plan {
   claim @is_blocker == @pending.map(each => each.document.is_blocker())
   claim waves.is_in_order(@needs, @places)
   claim every document, count in @tally.waits {
-    if count == 0 { blockers.is_clear(@needs, @is_blocker, document) }
+    (count == 0) == blockers.is_clear(@needs, @is_blocker, document)
   }
+  claim @tally == blockers.tally(@needs, @is_blocker)
 
 pub fn Plan.new(known: Catalog) -> Plan {
   pending = unpublished(known)
@@ -67,10 +68,23 @@ pub fn Plan.is_ready(self, document: Size) -> Bool {
     }
   }
 
+  // Nothing else keeps a draft from being ready.
+  claim result or any other in 0..@pending.size {
+    @needs.reaches(document, other)
+      and (@pending[other].document.problem is not none
+        or @pending[other].document.stage != :approved)
+  }
+
+  prove @needs.leads(document, document, [document])
   not @is_blocker[document] and @tally.waits[document] == 0
 }
 
 pub fn Plan.holding_up(self, document: Size) -> List<Size> {
+  require document < @pending.size
+  claim every other: Size {
+    result.has(other) == blockers.waits_for(@needs, @is_blocker, document, other)
+  }
+
   blockers.holding_up(@needs, @is_blocker, document).sorted()
 }
 
