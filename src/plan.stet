@@ -15,7 +15,7 @@ pub type Plan {
 }
   claim @needs.size() == @pending.size and @tally.waits.size == @pending.size
   claim @is_blocker == @pending.map(each => each.document.is_blocker())
-  claim waves.is_in_order(@needs, @places)
+  claim waves.is_in_order(@needs, @places) and waves.has_whole_groups(@places)
   claim every document, count in @tally.waits {
     (count == 0) == blockers.is_clear(@needs, @is_blocker, document)
   }
@@ -90,15 +90,36 @@ pub fn Plan.holding_up(self, document: Size) -> List<Size> {
 
 // Returns each wave's groups, in order. A group is one document, or a circle.
 pub fn Plan.waves(self) -> List<List<List<Size>>> {
-  var groups = Map<Size, List<Size>>()
-  for document, place in @places { groups.get_or_insert(place.group, []).push(document) }
+  claim waves.shows(result, @places)
 
-  var by_wave = List<List<List<Size>>>()
-  for _, members in groups {
-    wave = @places[members[0]].wave
-    while by_wave.size < wave { by_wave.push([]) }
-    by_wave[wave - 1].push(members)
+  waves.list(@places)
+}
+
+// Whether the document is in this group of this wave. Both count from 0.
+pub spec fn is_listed(
+  listing: [List<List<Size>>],
+  document: Size,
+  wave: Size,
+  group: Size,
+) -> Bool {
+  wave < listing.size and group < listing[wave].size and listing[wave][group].has(document)
+}
+
+// Wherever two documents are listed, one that the other needs is in an earlier wave or in its
+// circle. So those that need each other are in one circle, and none is listed in two places.
+pub proof fn none_is_listed_early(
+  plan: Plan,
+  listing: [List<List<Size>>],
+  from: Size,
+  to: Size,
+  chain: [Size],
+) {
+  require waves.shows(listing, plan.places), plan.needs.leads(from, to, chain)
+  claim every wave: Size, group: Size, needed_wave: Size, needed_group: Size {
+    if is_listed(listing, from, wave, group) and is_listed(listing, to, needed_wave, needed_group) {
+      needed_wave < wave or (needed_wave == wave and needed_group == group)
+    }
   }
 
-  by_wave
+  waves.none_comes_early(plan.needs, plan.places, from, to, chain)
 }
