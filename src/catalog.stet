@@ -135,11 +135,36 @@ pub proof fn stands_for_same(known: Catalog, name: Name, later: Name, now: Name)
 // A name stands for one document at most.
 pub proof fn stands_for_one(known: Catalog, name: Name, a: Name, b: Name) {
   require known.stands_for(name, a), known.stands_for(name, b)
+
+  about known.stands_for(name, a), known.stands_for(name, b)
   claim a == b
 
   stands_for_same(known, name, a, b)
   stands_for_same(known, name, b, a)
   prove a.sort_key() == b.sort_key()
+}
+
+// An old name and its replacement stand for the same document.
+pub proof fn renamed_counts_once(known: Catalog, name: Name, successor: Name) {
+  require known.records.get(name) is some(:moved(next)) and next == successor
+  claim every now: Name {
+    if known.stands_for(name, now) { known.stands_for(successor, now) }
+  }
+
+  prove known.after(name, Steps { count: 1 }.count) == successor
+  prove every now: Name {
+    if known.stands_for(name, now) { known.stands_for(successor, now) }
+  } by {
+    stands_for_same(known, name, successor, now)
+  }
+}
+
+// A name that wasn't replaced stands for its own document.
+pub proof fn stands_for_itself(known: Catalog, name: Name) {
+  require known.records.get(name) is some(:document(_))
+  claim every now: Name { known.stands_for(name, now) == (now == name) }
+
+  document_is_final(known, name)
 }
 
 // Follows a name that was gathered through its replacements, to the document that it stands for
@@ -208,6 +233,11 @@ pub fn Catalog.required_by(self, citing: Current) -> List<Current> {
   }
 
   claim result.all_distinct(other => other.name)
+  claim every other: Current {
+    if @is_current(other) and other.name != citing.name and @requires(citing.document, other.name) {
+      result.has(other)
+    }
+  }
 
   var required = citing.document.required.names.map(name => @current(name))
   required.retain(other => other.name != citing.name)

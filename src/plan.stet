@@ -1,4 +1,6 @@
 // The plan of publication: every unpublished document, with its wave and what holds it up.
+part proofs/plan
+
 import ./blockers { Tally }
 import ./catalog { Catalog, Current }
 import ./names { Name }
@@ -21,7 +23,52 @@ pub type Plan {
   }
   claim @tally == blockers.tally(@needs, @is_blocker)
 
+// Whether `pending` has each unpublished document that was gathered once, by its final name.
+pub spec fn are_unpublished(known: Catalog, pending: [Current]) -> Bool {
+  pending.all_distinct(each => each.name)
+    and (every each in pending { known.is_current(each) and not each.document.is_published() })
+    and every name, _ in known.records {
+      is_published(known, name) or any each in pending { known.stands_for(name, each.name) }
+    }
+}
+
+// Whether a name stands for a document that was fetched, and has been published.
+pub spec fn is_published(known: Catalog, name: Name) -> Bool {
+  any now, record in known.records {
+    known.stands_for(name, now)
+      and record is :document(document)
+      and document.stage == :published
+      and document.problem is none
+  }
+}
+
+// Whether each document needs just those others that its required references stand for.
+pub spec fn are_references(known: Catalog, pending: [Current], needs: Needs) -> Bool {
+  needs.size() == pending.size and every citing, needed in needs.direct {
+    are_references_of(known, pending, pending[citing], needed)
+  }
+}
+
+pub spec fn are_references_of(
+  known: Catalog,
+  pending: [Current],
+  citing: Current,
+  needed: [Size],
+) -> Bool {
+  needed.all_distinct(other => other)
+    and (every other in needed { other < pending.size })
+    and every other, each in pending {
+      needed.has(other) == (each.name != citing.name and known.requires(citing.document, each.name))
+    }
+}
+
+pub spec fn Plan.follows(self, known: Catalog) -> Bool {
+  are_unpublished(known, @pending) and are_references(known, @pending, @needs)
+}
+
 pub fn Plan.new(known: Catalog) -> Plan {
+  claim result.follows(known)
+
   pending = unpublished(known)
   links = needs_among(known, pending)
   is_blocker = pending.map(each => each.document.is_blocker())
@@ -36,24 +83,67 @@ pub fn Plan.new(known: Catalog) -> Plan {
 
 // A name that has moved is left out, so that its document counts once.
 fn unpublished(known: Catalog) -> List<Current> {
-  known.names().filter_map(name => {
+  claim are_unpublished(known, result)
+
+  pending = known.names().filter_map(name => {
     current = known.current(name)
     if current.name == name and not current.document.is_published() { current } else { none }
   })
+
+  prove every name, _ in known.records {
+    any now, _ in known.records { known.stands_for(name, now) }
+  }
+
+  prove every name, _ in known.records {
+    if known.stands_for(name, name) {
+      is_published(known, name) or any each in pending { each.name == name }
+    }
+  }
+
+  prove every name, _ in known.records {
+    every now, _ in known.records {
+      if known.stands_for(name, now) {
+        is_published(known, name) or any each in pending { known.stands_for(name, each.name) }
+      }
+    }
+  } by {
+    catalog.stands_for_same(known, name, now, now)
+  }
+
+  pending
 }
 
 fn needs_among(known: Catalog, pending: [Current]) -> Needs {
-  claim result.size() == pending.size
+  proved require are_unpublished(known, pending)
+  claim are_references(known, pending, result)
 
   var numbers = Map<Name, Size>()
-  for number, each in pending { numbers[each.name] = number }
+  for number, each in pending {
+    invariant every name, at in numbers { at < pending.size and pending[at].name == name }
 
-  Needs {
-    direct: pending.map(each => {
-      needed = known.required_by(each).filter(other => not other.document.is_published())
-      needed.map(other => numbers.get(other.name) else panic("what's unpublished is pending"))
-    }),
+    numbers[each.name] = number
   }
+
+  Needs { direct: pending.map(each => needs_of(each, known, pending, numbers)) }
+}
+
+fn needs_of(
+  citing: Current,
+  known: Catalog,
+  pending: [Current],
+  numbers: Map<Name, Size>,
+) -> List<Size> {
+  proved require are_unpublished(known, pending)
+  proved require every name, at in numbers { at < pending.size and pending[at].name == name }
+  claim are_references_of(known, pending, citing, result)
+
+  required = known.required_by(citing)
+  needed = required.filter(other => not other.document.is_published())
+  prove every each in pending {
+    if each.name != citing.name and known.requires(citing.document, each.name) { needed.has(each) }
+  }
+
+  needed.map(other => numbers.get(other.name) else panic("what's unpublished is pending"))
 }
 
 // Whether the document is finished and nothing holds it up, so that it can go out in its wave.
@@ -77,6 +167,40 @@ pub fn Plan.is_ready(self, document: Size) -> Bool {
 
   prove @needs.leads(document, document, [document])
   not @is_blocker[document] and @tally.waits[document] == 0
+}
+
+// Whether each name's record leads to the next name, as its replacement or as a required reference
+// of a document that isn't published.
+pub spec fn is_trail(known: Catalog, trail: [Name]) -> Bool {
+  trail.size > 0 and every at in 1..trail.size {
+    match known.records.get(trail[at - 1]) {
+      some(:moved(successor)) => successor == trail[at]
+      some(:document(document)) =>
+        document.stage != :published and document.required.names.has(trail[at])
+      none => false
+    }
+  }
+}
+
+// Whether a name comes to a document that was fetched, and is approved or published.
+pub spec fn is_finished(known: Catalog, name: Name) -> Bool {
+  any now, record in known.records {
+    known.becomes(name, now)
+      and record is :document(document)
+      and document.problem is none
+      and document.stage is :approved | :published
+  }
+}
+
+// The harm, in terms of what was fetched and not of the plan: following a ready draft's required
+// references and their replacements never leads to anything unfinished, missing or in a loop.
+pub proof fn ready_rests_on_finished(known: Catalog, plan: Plan, document: Size, trail: [Name]) {
+  require plan.follows(known), document < plan.pending.size, plan.is_ready(document)
+  require is_trail(known, trail), known.stands_for(trail[0], plan.pending[document].name)
+  require known.records.has(trail[0])
+  claim is_finished(known, trail[trail.size - 1])
+
+  trail_is_followed(known, plan, document, trail)
 }
 
 pub fn Plan.holding_up(self, document: Size) -> List<Size> {
