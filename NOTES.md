@@ -23,6 +23,9 @@
 **References**
 - A reference is required if it's under a heading such as "Normative References". If a draft has
   only a plain "References", all of those are required, with a warning.
+- A section with any other title about references, such as "Changes to Normative References", is a
+  list only if it has something like an entry, or if the draft has no better one. "[RFC793] defines
+  TCP" is a sentence, and not an entry.
 - An entry begins with a `[label]`. A list that seems to cite something but has no such entry makes
   its draft a blocker. A draft with no required references gets a warning.
 - An entry stands for the RFCs and drafts in its body, outside its title. Failing that, its label

@@ -1,5 +1,5 @@
 // Works out which documents one entry in a list of references stands for.
-import ./names { DraftName, Name }
+import ./names { DraftName, Name, RfcNumber }
 
 // In `[RFC2119] Bradner, S., "Key words", RFC 2119.`, the label is RFC2119 and the body is the
 // rest.
@@ -18,6 +18,27 @@ pub fn Citation.documents(self) -> List<Name> {
 
   found = @drafts_and_rfcs()
   if found.is_empty() { [:outside(@title())] } else { found }
+}
+
+// Whether the text has a title in quotes after its authors, as nearly every entry does.
+pub fn has_title(text: Str) -> Bool { text.contains(", \"") or text.contains(", “") }
+
+// Whether it's a sentence that happens to have a label at the start of a line, as in "[RFC793]
+// defines TCP".
+pub fn Citation.is_sentence(self) -> Bool {
+  word = @body.words().first() else return false
+  if word[0] is ',' | '.' | ';' | ')' { return true }
+
+  // An author's name may begin with a small letter too.
+  word[0] is 'a'..='z' and not (word.contains("://") or has_title(@body) or lists_a_name(@body))
+}
+
+// Whether an RFC or a draft comes first in the text or after a comma, as it does in an entry.
+pub fn lists_a_name(text: Str) -> Bool {
+  text.split(',').any(field => {
+    words = words_of(field)
+    leading_rfc(words) is not none or names.parse_draft(words.first() else "") is not none
+  })
 }
 
 // The body is trusted before the label, since authors keep a label when they update its entry.
@@ -58,12 +79,19 @@ const word_separators = ascii_set(" ();:")
 // An RFC has to begin its field, since one that's further in is a remark, as in "obsoletes RFC
 // 822".
 fn named_in_field(field: Str) -> List<Name> {
-  words = field.split_in(word_separators)
+  words = words_of(field)
+  drafts = words.filter_map(word => Name.draft(try names.parse_draft(word)))
+  if leading_rfc(words) is some(number) { [Name.rfc(number)] + drafts } else { drafts }
+}
+
+fn words_of(field: Str) -> List<Str> {
+  field.split_in(word_separators)
     .map(word => word.trim_end_chars("."))
     .filter(word => not word.is_empty())
-  drafts = words.filter_map(word => Name.draft(try names.parse_draft(word)))
-  rfc = names.parse_rfc(words.first_items(2).join(" ")) else names.parse_rfc(words.first() else "")
-  if rfc is some(number) { [Name.rfc(number)] + drafts } else { drafts }
+}
+
+fn leading_rfc(words: [Str]) -> RfcNumber? {
+  names.parse_rfc(words.first_items(2).join(" ")) else names.parse_rfc(words.first() else "")
 }
 
 fn named_by_label(label: Str) -> Name? {

@@ -10,19 +10,25 @@ pub data Required { names: List<Name>, is_unsorted: Bool = false }
 pub data Illegible {}
 
 pub fn required_by(draft: Str) -> Required {
-  sections = find_sections(draft)
-  is_sorted = sections.any(section => section.kind == :required and not section.entries.is_empty())
-  lists = sections.filter(section => match section.kind {
-    :required => true
-    :unsorted => not is_sorted
-    :background => false
-  })
-
+  lists = required_lists(find_sections(draft))
   entries = lists.flat_map(section => section.entries)
   if entries.is_empty() and lists.any(section => section.has_stray_numbers) { fail Illegible {} }
 
   found = Set.of(entries.flat_map(entry => entry.documents()))
-  Required { names: found.keys(), is_unsorted: not is_sorted and not found.is_empty() }
+  is_unsorted = lists.any(section => section.kind == :unsorted and not section.entries.is_empty())
+  Required { names: found.keys(), is_unsorted }
+}
+
+// A section of the body may have a title like a list's. It mustn't add to the real list or hide it.
+fn required_lists(sections: [Section]) -> List<Section> {
+  var lists = sections.filter(section => section.kind != :background)
+  best = lists.map(section => Int(section.look())).max()
+  lists.retain(section => Int(section.look()) == best)
+  if lists.any(section => section.kind == :required and section.has_real_entry()) {
+    lists.retain(section => section.kind == :required)
+  }
+
+  lists
 }
 
 type Kind = required | unsorted | background
@@ -31,23 +37,39 @@ type Section {
   kind: Kind,
   heading: Heading,
   indent: Size,
+  has_sure_title: Bool,  // it can't well be the title of anything but a list
   entries: List<Citation> = [],
   entry_indent: Size = 0,
   has_stray_numbers: Bool = false,  // a date or an RFC's number, say, that's in no entry
+  has_stray_title: Bool = false,
 }
+
+// What a section looks like, from the least like a list to the most.
+type Look = prose | unclear | list
+
+fn Section.look(self) -> Look {
+  if @has_sure_title or @has_real_entry() or @has_stray_title { return :list }
+  if @entries.is_empty() { :unclear } else { :prose }
+}
+
+fn Section.has_real_entry(self) -> Bool { @entries.any(entry => not entry.is_sentence()) }
 
 fn find_sections(draft: Str) -> List<Section> {
   var sections = List<Section>(), is_open = false
   var outer: Heading? = none  // the latest plain "References"
   for line in outline.content_lines(draft) {
     heading = line.as_heading()
-    kind = opened_kind(line, heading, outer is some(above) and heading.is_below(above))
+    is_below_references = outer is some(above) and heading.is_below(above)
+    kind = opened_kind(line, heading, is_below_references)
     is_subsection = is_open and heading.is_below(sections[sections.size - 1].heading)
 
     // A subsection is of its section's kind, unless its heading says otherwise.
     if kind is some(opened) and not (is_subsection and opened == :unsorted) {
       if opened == :unsorted { outer = heading }
-      sections.push(Section { kind: opened, heading, indent: line.indent })
+      words = title_words(heading)
+      is_usual = not words.has(:other) and (words.has(:list) or is_open)
+      has_sure_title = opened == :required and (is_usual or is_below_references)
+      sections.push(Section { kind: opened, heading, indent: line.indent, has_sure_title })
       is_open = true
     } else if is_open {
       edit section = sections[sections.size - 1]
@@ -69,11 +91,15 @@ table meaning(word: Str) -> TitleWord {
   else                                   => :other
 }
 
+fn title_words(heading: Heading) -> List<TitleWord> {
+  title = heading.words.join(" ").replace("non normative", "nonnormative")
+  title.words().map(word => meaning(word))
+}
+
 // The kind of list that the line is the heading of, if any.
 fn opened_kind(line: Line, heading: Heading, is_below_references: Bool) -> Kind? {
   if line.is_in_contents() { return none }
-  title = heading.words.join(" ").replace("non normative", "nonnormative")
-  words = title.words().map(word => meaning(word))
+  words = title_words(heading)
 
   // A line that isn't plainly a heading could be prose, so it has to have one of the usual titles.
   is_usual = not words.has(:other)
@@ -114,6 +140,7 @@ fn Section.add(edit self, line: Line) {
     @entry_indent = line.indent
   } else if @entries.is_empty() {
     if line.text.bytes.any(c => c.is_digit()) { @has_stray_numbers = true }
+    if citations.has_title(line.text) { @has_stray_title = true }
   } else {
     @entries[@entries.size - 1].add_line(line.text)
   }

@@ -1,3 +1,5 @@
+import ./drawn_drafts { Draft }
+
 fn listed(draft: Str) -> Text { required_by(draft).names.map(name => "{name}").join(", ") }
 
 const paginated = """
@@ -103,6 +105,20 @@ test "a heading in a change log doesn't hide the list" {
     == "RFC 1"
 }
 
+test "a section about references neither adds to the list nor hides it" {
+  title = each("A.1.  Changes to Normative References", "A.1.  References", "\n   REQUIRED")
+  notes = "Appendix A.  Notes\n{title}\n   [I-D.b] was dropped."
+  heading = each("9.  References", "9.  Normative References")
+  expect listed("{heading}\n   [I-D.a]\n{notes}") == "draft-a"
+  expect listed("{heading}\n   None.\n{notes}") == ""
+}
+
+test "a list with an unusual title still counts" {
+  entry = each(`[X] van Dijk, P., "A", RFC 2.`, "[X] van Dijk, A, RFC 2.", "[RFC2]")
+  expect listed("8.  Normative References\n   [RFC1]\n9.  More Normative References\n   {entry}")
+    == "RFC 1, RFC 2"
+}
+
 test "a draft may require nothing" {
   draft = each("", "1.  Introduction\n   [RFC1]", "9.  Normative References\n\n   None.")
   expect required_by(draft) == Required { names: [] }
@@ -150,6 +166,12 @@ test "background reading is never required, wherever a page breaks" (
   page_break = "\nAuthor   Expires 2027   [Page 4]\n\u{c}\nInternet-Draft   A   May 2026\n"
   lines.insert(Int(break_after) % lines.size, page_break)
   expect required_by(lines.join("\n")).names == Set.of(required).keys().map(n => Name.rfc(n))
+}
+
+test "a whole draft requires just what's in its list, whatever the rest of it mentions" (
+  draft: Draft,
+) {
+  expect required_by(draft.text()).names.map(name => "{name}") == draft.expected()
 }
 
 test "a damaged draft doesn't crash the reader" (at: u16, length: u8, inserted: Text) {

@@ -1,0 +1,126 @@
+// Whole drafts for generated tests, each with the documents that it's meant to require.
+
+type Number = Int where 1 <= it <= 9
+pub type Style = rfc | rfc_by_label | draft | draft_by_label | draft_by_address | outside
+pub data Cited { style: Style, number: Number }
+
+// Background reading has numbers from 7001, and required references from 1001.
+fn Cited.id(self, is_background: Bool) -> Int {
+  @number + if is_background { 7000 } else { 1000 }
+}
+
+fn Cited.label(self, id: Int) -> Text {
+  match @style {
+    :rfc_by_label => "RFC{id}"
+    :draft | :draft_by_label => "I-D.tide-n{id}"
+    :rfc | :draft_by_address | :outside => "{@style.name.upper_ascii()}{id}"
+  }
+}
+
+// The lines of its entry, after the label.
+fn Cited.details(self, id: Int) -> List<Text> {
+  title = "Author, A., \"Tides {id}, after RFC 99\","
+  match @style {
+    :rfc => ["{title} RFC", "{id}, May 2001."]
+    :rfc_by_label | :draft_by_label => [title, "May 2026."]
+    :draft => ["{title} Work in Progress,", "Internet-Draft, draft-", "tide-n{id}-03, 1 May 2026."]
+    :draft_by_address => [title, "<https://drafts.example/", "draft-tide-n{id}-03>."]
+    :outside => ["ISO, \"Tables {id}\",", "2004."]
+  }
+}
+
+fn Cited.name(self, id: Int) -> Text {
+  match @style {
+    :rfc | :rfc_by_label => "RFC {id}"
+    :draft | :draft_by_label | :draft_by_address => "draft-tide-n{id}"
+    :outside => "\"Tables {id}\""
+  }
+}
+
+// What a section of the body or of an appendix is called. None of them is a list.
+pub table Topic | heading: Str {
+  overview      | "#.  Overview"
+  links         | "#.  References"
+  language      | "#.  Normative Language"
+  handling      | "#.  Handling of Normative References"
+  changes       | "#.  Changes to Normative References"
+  key_word      | "#.  Fields\n\n   REQUIRED"
+}
+
+pub type Lists = required_first | background_first | unsorted
+
+pub data Draft {
+  has_contents: Bool,
+  body: [Topic?; 2],
+  lists: Lists,
+  required: [Cited?; 4],
+  background: [Cited; 2],
+  appendix: Topic?,
+  page_breaks: [u8?; 2],
+}
+
+// The names that the draft requires, as a report shows them.
+pub fn Draft.expected(self) -> List<Text> {
+  Set.of(@required.filter_map(each => each).map(cited => cited.name(cited.id(false)))).keys()
+}
+
+fn entry(cited: Cited, is_background: Bool) -> Text {
+  id = cited.id(is_background)
+  "   [{cited.label(id)}]  {cited.details(id).join("\n              ")}"
+}
+
+// Its lines begin with labels, as happens when a sentence is wrapped.
+fn Draft.discussion(self, topic: Topic, number: Str) -> Text {
+  labels = @background.map(cited => cited.label(cited.id(true)))
+  """
+    {topic.heading.replace("#", number)}
+
+       [{labels[0]}] was written in 2001, before draft-tide-n7000 and
+       [{labels[1]}].  RFC 7000 is only mentioned here.
+    """
+}
+
+fn Draft.references(self) -> List<Text> {
+  var required = @required.filter_map(each => each).map(cited => entry(cited, false))
+  if required.is_empty() { required.push("   None.") }
+  background = @background.map(cited => entry(cited, true))
+  (first, second) = match @lists {
+    :required_first => ("8.  References\n\n8.1.  Normative", "8.2.  Informative")
+    :background_first => ("8.  References\n\n8.1.  Informative", "8.2.  Normative")
+    :unsorted => ("8.", "9.  Informative")
+  }
+
+  var one = required, two = background
+  if @lists == :background_first { swap(edit one, edit two) }
+  one.insert(0, "{first} References")
+  two.insert(0, "{second} References")
+  one + two
+}
+
+const contents = """
+  Table of Contents
+
+     8.  References  . . . . . . . . . . . . . . . . . . . . . . . . .   2
+       8.1.  Normative References  . . . . . . . . . . . . . . . . . .   2
+       8.2.  Informative References  . . . . . . . . . . . . . . . . .   3
+  """
+
+const page_break = "\nAuthor   Expires 2027   [Page 4]\n\u{c}\nInternet-Draft   Tides   May 2026\n"
+
+pub fn Draft.text(self) -> Text {
+  var paragraphs: List<Text> = ["Internet-Draft", "   draft-tide-core-02"]
+  if @has_contents { paragraphs.push(contents) }
+  for at, topic in @body.filter_map(each => each) {
+    paragraphs.push(@discussion(topic, "{at + 1}"))
+  }
+
+  paragraphs.append(@references())
+  if @appendix is some(topic) {
+    paragraphs.append(["Appendix A.  Notes", @discussion(topic, "A.1")])
+  }
+
+  paragraphs.append(["Author's Address", "   A. Author, 1200 Main Street"])
+  var lines = paragraphs.join("\n\n").lines().map(line => "{line}")
+  for at in @page_breaks.filter_map(each => each) { lines.insert(Int(at) % lines.size, page_break) }
+  lines.join("\n")
+}
