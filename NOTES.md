@@ -26,8 +26,11 @@
 - A section with any other title about references, such as "Changes to Normative References", is a
   list only if it has something like an entry, or if the draft has no better one. "[RFC793] defines
   TCP" is a sentence, and not an entry.
-- An entry begins with a `[label]`. A list that seems to cite something but has no such entry makes
-  its draft a blocker. A draft with no required references gets a warning.
+- An entry begins with a `[label]`. Other text in a required list makes its draft a blocker if it
+  seems to cite something, by a title in quotes, a label that has no entry, or a number that isn't a
+  section's or an RFC's. The entries that can be read are still followed.
+- An RFC or a draft that's named in a required list's prose is required, unless it has an entry in
+  the background reading. A draft with no required references gets a warning.
 - An entry stands for the RFCs and drafts in its body, outside its title. Failing that, its label
   decides, and then its address. Any other entry is an outside document, which goes by its title.
 - A citation's revision is ignored, and the current one is read. Two digits at the end of a name are

@@ -20,6 +20,16 @@ pub fn Citation.documents(self) -> List<Name> {
   if found.is_empty() { [:outside(@title())] } else { found }
 }
 
+// Whether it ends with a full stop that isn't an author's initial.
+pub fn Citation.is_finished(self) -> Bool {
+  @body.words().last() is some(word)
+    and word.ends_with(".")
+    and not (word.size == 2 and word[0].is_letter())
+}
+
+// The entry for a BCP or an STD has a paragraph for each of its RFCs.
+pub fn Citation.is_series(self) -> Bool { @label.starts_with("BCP") or @label.starts_with("STD") }
+
 // Whether the text has a title in quotes after its authors, as nearly every entry does.
 pub fn has_title(text: Str) -> Bool { text.contains(", \"") or text.contains(", “") }
 
@@ -75,6 +85,36 @@ fn split_off_spans(text: Str, open: Ascii, close: Ascii) -> Split {
 }
 
 const word_separators = ascii_set(" ();:")
+
+// What a sentence refers to. `is_unclear` is set if it has a title or a number besides, which may
+// be all that's legible of another reference.
+pub data Mentions { names: List<Name> = [], labels: List<Text> = [], is_unclear: Bool = false }
+
+pub fn mentions_in(sentence: Str) -> Mentions {
+  labels = split_off_spans(sentence, '[', ']')
+  addresses = split_off_spans(labels.rest, '<', '>')
+  var found = Mentions {
+    names: addresses.spans.filter_map(address => named_by_address(address)),
+    labels: labels.spans,
+    is_unclear: has_title(sentence) or labels.rest.has('['),
+  }
+
+  var previous = ""
+  for word in words_of(addresses.rest.replace(",", " ")) {
+    is_number = word.bytes.any(c => c.is_digit()) and previous[..] is not ("section" | "appendix")
+    if named_by_word(word) is some(name) {
+      found.names.push(name)
+    } else if names.parse_rfc("{previous} {word}") is some(number) {
+      found.names.push(:rfc(number))
+    } else if is_number or word.contains("draft-") {
+      found.is_unclear = true
+    }
+
+    previous = word.lower_ascii()
+  }
+
+  found
+}
 
 // An RFC has to begin its field, since one that's further in is a remark, as in "obsoletes RFC
 // 822".

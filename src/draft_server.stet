@@ -45,7 +45,14 @@ fn DraftServer.follow_status(self, name: DraftName, status: Status) -> Record {
     return :document(Document { ..known, problem: problem.reason })
   }
 
-  :document(Document { ..known, required })
+  // The references that could be read are still followed.
+  problem: Text? = if required.is_partial {
+    "part of its list of references can't be read"
+  } else {
+    none
+  }
+
+  :document(Document { ..known, required, problem })
 }
 
 fn lacks(field: Str) -> Problem { Problem { reason: "its status has no {field}" } }

@@ -49,12 +49,28 @@ pub table Topic | heading: Str {
 
 pub type Lists = required_first | background_first | unsorted
 
+// Text in a list that's no entry. It mentions only what has an entry in the other list, if
+// anything.
+pub type Prose = remark | by_label | by_name | opening_label | note
+
+// An entry whose label isn't one that can be read.
+pub table Damage | label: Str {
+  bare           | ""
+  numbered       | "3."
+  bulleted       | "o"
+  unclosed       | "[TIDES"
+  braced         | "\{TIDES}"
+}
+
+// Each number says which entry the prose or the damaged entry comes after.
 pub data Draft {
   has_contents: Bool,
   body: [Topic?; 2],
   lists: Lists,
   required: [Cited?; 4],
   background: [Cited; 2],
+  prose: [(u8, Prose)?; 2],
+  damaged: (u8, Damage, Cited)?,
   appendix: Topic?,
   page_breaks: [u8?; 2],
 }
@@ -80,10 +96,42 @@ fn Draft.discussion(self, topic: Topic, number: Str) -> Text {
     """
 }
 
+// The other list has an entry for `cited`.
+fn prose_about(prose: Prose, cited: Cited, id: Int) -> Text {
+  name = if cited.style == :outside { "that standard" } else { cited.name(id) }
+  match prose {
+    :remark =>
+      "   The following documents are listed here for the reasons that are\n   given in Section 3."
+    :by_label => "   For more, see [{cited.label(id)}]."
+    :by_name => "   There is more in another list,\n   {name} above all."
+    :opening_label => "   [{cited.label(id)}] is in the other list."
+    :note => "              Compare this with {name}."
+  }
+}
+
+fn insert_after(edit paragraphs: List<Text>, at: u8, paragraph: Str) {
+  paragraphs.insert(Int(at) % (paragraphs.size + 1), paragraph)
+}
+
 fn Draft.references(self) -> List<Text> {
   var required = @required.filter_map(each => each).map(cited => entry(cited, false))
   if required.is_empty() { required.push("   None.") }
-  background = @background.map(cited => entry(cited, true))
+  var background = @background.map(cited => entry(cited, true))
+  for (at, prose) in @prose.filter_map(each => each) {
+    reading = @background[Int(at) % 2]
+    insert_after(edit required, at, prose_about(prose, reading, reading.id(true)))
+    insert_after(edit background, at, prose_about(prose, reading, reading.id(true)))
+  }
+
+  if @damaged is some((at, damage, cited)) {
+    first_line = "   {"{damage.label} ".trim_start()}"
+    insert_after(
+      edit required,
+      at,
+      first_line + cited.details(2000 + cited.number).join("\n      "),
+    )
+  }
+
   (first, second) = match @lists {
     :required_first => ("8.  References\n\n8.1.  Normative", "8.2.  Informative")
     :background_first => ("8.  References\n\n8.1.  Informative", "8.2.  Normative")

@@ -153,6 +153,24 @@ test "a less mature RFC is a warning and no blocker, even behind a draft's name"
   })
 }
 
+test "a draft whose list is only partly legible isn't ready, and the rest of its list counts" {
+  add_draft("draft-a", "approved", "draft-b ISO")
+  add_draft("draft-b", "approved")
+  file = "drafts/text/draft-a-02.txt"
+  Peers.files[file] =
+    Peers.files[file].replace(`[X]  Author, A., "Title", ISO`, `2.  Author, A., "Title", ISO`)
+  with_servers(() => {
+    run = run_command("draft-a")
+    expect run.exit_code == 1
+    expect part(run.stdout, "Publication waves") == [
+      "Wave 1",
+      "  draft-b: ready",
+      "Wave 2",
+      "  draft-a: approved (part of its list of references can't be read); needs draft-b",
+    ]
+  })
+}
+
 test "a server can't write to the terminal" {
   add_draft("draft-a", "\u{1b}[2J\nready")
   with_servers(() => {

@@ -1,12 +1,14 @@
 // The layout of a draft's plain text: its pages, and the lines that could be headings.
 
-pub data Line { indent: Size, text: Str, follows_gap: Bool }
+// A line that `begins_page` follows a gap, which may be in the middle of a paragraph.
+pub data Line { indent: Size, text: Str, follows_gap: Bool, begins_page: Bool = false }
 
 // Returns the lines that aren't blank, without the footers and headers of the pages.
 pub fn content_lines(draft: Str) -> List<Line> {
-  var lines = List<Line>(), follows_gap = true, is_top_of_page = false
+  var lines = List<Line>(), follows_gap = true, is_top_of_page = false, begins_page = false
   for raw in draft.lines() {
     if raw.has('\u{c}') { is_top_of_page = true }
+    if is_top_of_page { begins_page = true }
     line = raw.trim_start_chars("\u{c}")
     text = line.trim()
     if text.is_empty() {
@@ -15,8 +17,10 @@ pub fn content_lines(draft: Str) -> List<Line> {
       is_top_of_page = true
     } else {
       if not (is_top_of_page and is_header(line)) {
-        lines.push(Line { indent: line.size - line.trim_start().size, text, follows_gap })
+        indent = line.size - line.trim_start().size
+        lines.push(Line { indent, text, follows_gap, begins_page })
         follows_gap = false
+        begins_page = false
       }
 
       is_top_of_page = false

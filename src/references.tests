@@ -113,10 +113,82 @@ test "a section about references neither adds to the list nor hides it" {
   expect listed("{heading}\n   None.\n{notes}") == ""
 }
 
+test "a section that only discusses the background reading is no list, even if there's no other" {
+  draft = """
+    8.  References
+       [I-D.a] is in the other list.
+    9.  Informative References
+       [I-D.a] A, "A", 2026.
+    A.1.  Handling of Normative References
+       [I-D.a] was written before draft-b.
+    """
+  expect required_by(draft) == Required { names: [] }
+}
+
 test "a list with an unusual title still counts" {
   entry = each(`[X] van Dijk, P., "A", RFC 2.`, "[X] van Dijk, A, RFC 2.", "[RFC2]")
   expect listed("8.  Normative References\n   [RFC1]\n9.  More Normative References\n   {entry}")
     == "RFC 1, RFC 2"
+}
+
+test "a list that's only partly legible says so" {
+  other = each(
+    `1. B, "B", RFC 2.`,
+    `ISO, "Dates".`,
+    "ISO 8601 is needed too.",
+    "[I-D.a-very-long-\n   name] is wrapped.",
+    "So is [I-D.b], which has no entry.",
+  )
+  entry = `[I-D.a] A, "A", 2026.`
+  list = each("{other}\n\n   {entry}", "{entry}\n\n   {other}", "{entry}\n   {other}")
+  found = required_by("9.  Normative References\n\n   {list}")
+  expect found.is_partial and found.names.has(:draft("draft-a"))
+}
+
+test "a legible list doesn't make up for one that isn't" {
+  draft = "8.  Normative References\n   [RFC1]\n9.  Normative References\n   1. draft-b"
+  expect required_by(draft).is_partial
+}
+
+test "prose doesn't take the place of the entry above it" {
+  prose = each("\n   See draft-b.", "\n\n   See draft-b.", "\n\n         See draft-b.")
+  draft = "8.  Normative References\n   [ISO] ISO, \"Dates\", 2004.{prose}\n"
+  expect listed(draft) == `"Dates", draft-b`
+  expect listed("{draft}9.  Informative References\n   [I-D.b]") == `"Dates"`
+}
+
+test "a document that's only named in a list's prose is required" {
+  prose = each("Only draft-b is needed.", "It needs <https://drafts.example/draft-b-01>.")
+  expect required_by("9.  Normative References\n   {prose}")
+    == Required { names: [:draft("draft-b")] }
+}
+
+test "an entry that's a little out of line is still an entry" {
+  expect listed("9.  Normative References\n   [I-D.a]\n    [I-D.b]") == "draft-a, draft-b"
+}
+
+test "an entry may have a paragraph for each of several RFCs" {
+  (label, start) = each(
+    ("BCP14", "Best Current Practice 14, <https://rfcs.example/bcp14>."),
+    ("KEYS", "Best Current Practice 14.  This BCP comprises the following:"),
+  )
+  draft = """
+    9.  Normative References
+
+       [{label}]  {start}
+
+                Bradner, S., "Key words", BCP 14, RFC 2119,
+                March 1997.
+
+                Leiba, B., "Ambiguity", BCP 14, RFC 8174, May 2017.
+    """
+  expect required_by(draft) == Required { names: [:rfc(2119), :rfc(8174)] }
+}
+
+test "an entry that's flush may go on after an initial, or on the next page" {
+  rest = each("\n", "\n\nA [Page 1]\n\u{c}\nInternet-Draft   A   2026\n\n")
+  expect required_by("Normative References\n[1] Postel, J.{rest}\"IP\", RFC 791.")
+    == Required { names: [:rfc(791)] }
 }
 
 test "a draft may require nothing" {
@@ -171,7 +243,22 @@ test "background reading is never required, wherever a page breaks" (
 test "a whole draft requires just what's in its list, whatever the rest of it mentions" (
   draft: Draft,
 ) {
-  expect required_by(draft.text()).names.map(name => "{name}") == draft.expected()
+  found = required_by(Draft { ..draft, damaged: none }.text())
+  expect found.names.map(name => "{name}") == draft.expected() and not found.is_partial
+}
+
+test "an entry that can't be read is never passed over, and hides no other" (
+  draft: Draft,
+  damaged: (u8, drawn_drafts.Damage, drawn_drafts.Cited),
+) {
+  found = required_by(Draft { ..draft, damaged }.text()) catch Illegible(_) {
+    expect draft.expected().is_empty()
+    return
+  }
+
+  expect found.is_partial
+  expect found.names.map(name => "{name}").filter(name => not name.contains("200"))
+    == draft.expected()
 }
 
 test "a damaged draft doesn't crash the reader" (at: u16, length: u8, inserted: Text) {

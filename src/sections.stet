@@ -9,21 +9,29 @@ pub data Section {
   heading: Heading,
   indent: Size,
   has_sure_title: Bool,  // it can't well be the title of anything but a list
-  entries: List<Citation> = [],
+  paragraphs: List<Paragraph> = [],
   entry_indent: Size = 0,
-  has_stray_numbers: Bool = false,  // a date or an RFC's number, say, that's in no entry
-  has_stray_title: Bool = false,
 }
+
+// A `note` is indented below an entry. What's `loose` may be prose, or an entry with no label.
+pub type Role = entry | note | loose
+
+// Only an entry's citation has a label.
+pub data Paragraph { role: Role, indent: Size, citation: Citation }
+
+pub fn Paragraph.is_real_entry(self) -> Bool { @role == :entry and not @citation.is_sentence() }
 
 // What a section looks like, from the least like a list to the most.
 pub type Look = prose | unclear | list
 
 pub fn Section.look(self) -> Look {
-  if @has_sure_title or @has_real_entry() or @has_stray_title { return :list }
-  if @entries.is_empty() { :unclear } else { :prose }
+  has_title =
+    @paragraphs.any(each => each.role == :loose and citations.has_title(each.citation.body))
+  if @has_sure_title or @has_real_entry() or has_title { return :list }
+  if @paragraphs.any(each => each.role == :entry) { :prose } else { :unclear }
 }
 
-pub fn Section.has_real_entry(self) -> Bool { @entries.any(entry => not entry.is_sentence()) }
+pub fn Section.has_real_entry(self) -> Bool { @paragraphs.any(each => each.is_real_entry()) }
 
 pub fn find(draft: Str) -> List<Section> {
   var found = List<Section>(), is_open = false
@@ -100,19 +108,37 @@ fn Section.is_heading(self, line: Line, heading: Heading) -> Bool {
     or (heading.words.first() is some(word) and closing_words.has(word))
 }
 
+// Less than this is more likely a slip than the indent of an entry's later lines.
+const min_hanging_indent = 3
+
 fn Section.add(edit self, line: Line) {
+  is_below_entry = @paragraphs.last() is some(last) and last.role != :loose
+
   // A bracket that's further in continues an entry, as with "[Online]".
-  may_begin_entry = @entries.is_empty() or line.follows_gap or line.indent <= @entry_indent
-  if may_begin_entry
+  is_hanging = is_below_entry and line.indent - @entry_indent >= min_hanging_indent
+  if (line.follows_gap or not is_hanging)
       and line.text.strip_prefix("[") is some(opened)
       and opened.cut(']') is (label, some(rest)) {
-    @entries.push(Citation { label: label.trim(), body: "" })
-    @entries[@entries.size - 1].add_line(rest)
+    @begin(:entry, line.indent, label.trim(), rest)
     @entry_indent = line.indent
-  } else if @entries.is_empty() {
-    if line.text.bytes.any(c => c.is_digit()) { @has_stray_numbers = true }
-    if citations.has_title(line.text) { @has_stray_title = true }
+  } else if @paragraphs.last() is some(last) and last.goes_on_to(line) {
+    @paragraphs[@paragraphs.size - 1].citation.add_line(line.text)
   } else {
-    @entries[@entries.size - 1].add_line(line.text)
+    @begin(if is_hanging { :note } else { :loose }, line.indent, "", line.text)
   }
+}
+
+fn Section.begin(edit self, role: Role, indent: Size, label: Str, first_line: Str) {
+  var citation = Citation { label, body: "" }
+  citation.add_line(first_line)
+  @paragraphs.push(Paragraph { role, indent, citation })
+}
+
+// Text that's added to an entry by mistake could take the place of the document that it cites.
+fn Paragraph.goes_on_to(self, line: Line) -> Bool {
+  if line.indent > @indent {
+    return not line.follows_gap or not @citation.is_finished() or @citation.is_series()
+  }
+
+  not @citation.is_finished() and (not line.follows_gap or line.begins_page)
 }

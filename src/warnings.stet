@@ -4,7 +4,7 @@ import ./catalog { Current }
 // `required` has the documents that `citing`, which isn't published yet, requires.
 pub fn about(citing: Current, required: [Current]) -> List<Text> {
   // Without its text there's nothing to check, and the report already says why.
-  if citing.document.problem is not none { return [] }
+  if citing.document.problem is not none and required.is_empty() { return [] }
 
   about_draft(citing) + required.flat_map(cited => about_reference(citing, cited))
 }

@@ -25,6 +25,13 @@ test "a reference may be both expired and less mature, even if its text is gone"
     ]
 }
 
+test "what's legible of a list is still checked" {
+  var draft = draft_a()
+  draft.document.problem = "part of its list can't be read"
+  cited = Current { name: :draft("draft-b"), document: Document { stage: :expired } }
+  expect about(draft, [cited]) == ["draft-a requires draft-b, which has expired"]
+}
+
 test "a reference may be withdrawn or obsolete" {
   expect when_it_requires(Document { stage: :withdrawn })
     == ["draft-a requires draft-b, which was withdrawn"]
