@@ -26,6 +26,9 @@
 - A section with any other title about references, such as "Changes to Normative References", is a
   list only if it has something like an entry, or if the draft has no better one. "[RFC793] defines
   TCP" is a sentence, and not an entry.
+- A list ends at a numbered heading, an appendix or a usual closing section. Any other line at the
+  margin ends it only if no full entry follows, so the entries under an unnumbered "Related Work"
+  count as required.
 - An entry begins with a `[label]`. Other text in a required list makes its draft a blocker if it
   seems to cite something, by a title in quotes, a label that has no entry, or a number that isn't a
   section's or an RFC's. The entries that can be read are still followed.

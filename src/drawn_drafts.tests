@@ -51,7 +51,7 @@ pub type Lists = required_first | background_first | unsorted
 
 // Text in a list that's no entry. It mentions only what has an entry in the other list, if
 // anything.
-pub type Prose = remark | by_label | by_name | opening_label | note
+pub type Prose = remark | by_label | by_name | opening_label | note | at_margin | subheading
 
 // An entry whose label isn't one that can be read.
 pub table Damage | label: Str {
@@ -62,7 +62,16 @@ pub table Damage | label: Str {
   braced         | "\{TIDES}"
 }
 
-// Each number says which entry the prose or the damaged entry comes after.
+pub data Damaged { after: u8, damage: Damage, cited: Cited, is_at_margin: Bool }
+
+pub table Header | text: Str {
+  usual          | "Internet-Draft   Tides   May 2026"
+  narrow         | "Internet-Draft Tides May 2026"
+  titled         | "Tides        May 2026"
+  numbered       | "RFC XXXX        Tides        May 2026"
+}
+
+// The number beside each piece of prose says which entry it comes after.
 pub data Draft {
   has_contents: Bool,
   body: [Topic?; 2],
@@ -70,9 +79,10 @@ pub data Draft {
   required: [Cited?; 4],
   background: [Cited; 2],
   prose: [(u8, Prose)?; 2],
-  damaged: (u8, Damage, Cited)?,
+  damaged: Damaged?,
   appendix: Topic?,
   page_breaks: [u8?; 2],
+  header: Header,
 }
 
 // The names that the draft requires, as a report shows them.
@@ -106,6 +116,8 @@ fn prose_about(prose: Prose, cited: Cited, id: Int) -> Text {
     :by_name => "   There is more in another list,\n   {name} above all."
     :opening_label => "   [{cited.label(id)}] is in the other list."
     :note => "              Compare this with {name}."
+    :at_margin => "These are needed as well:"
+    :subheading => "Standards of Other Bodies"
   }
 }
 
@@ -123,13 +135,9 @@ fn Draft.references(self) -> List<Text> {
     insert_after(edit background, at, prose_about(prose, reading, reading.id(true)))
   }
 
-  if @damaged is some((at, damage, cited)) {
-    first_line = "   {"{damage.label} ".trim_start()}"
-    insert_after(
-      edit required,
-      at,
-      first_line + cited.details(2000 + cited.number).join("\n      "),
-    )
+  if @damaged is some(Damaged { after, damage, cited, is_at_margin }) {
+    start = (if is_at_margin { "" } else { "   " }) + "{damage.label} ".trim_start()
+    insert_after(edit required, after, start + cited.details(2000 + cited.number).join("\n      "))
   }
 
   (first, second) = match @lists {
@@ -153,8 +161,6 @@ const contents = """
        8.2.  Informative References  . . . . . . . . . . . . . . . . .   3
   """
 
-const page_break = "\nAuthor   Expires 2027   [Page 4]\n\u{c}\nInternet-Draft   Tides   May 2026\n"
-
 pub fn Draft.text(self) -> Text {
   var paragraphs: List<Text> = ["Internet-Draft", "   draft-tide-core-02"]
   if @has_contents { paragraphs.push(contents) }
@@ -168,6 +174,7 @@ pub fn Draft.text(self) -> Text {
   }
 
   paragraphs.append(["Author's Address", "   A. Author, 1200 Main Street"])
+  page_break = "\nAuthor   Expires 2027   [Page 4]\n\u{c}\n{@header.text}\n"
   var lines = paragraphs.join("\n\n").lines().map(line => "{line}")
   for at in @page_breaks.filter_map(each => each) { lines.insert(Int(at) % lines.size, page_break) }
   lines.join("\n")

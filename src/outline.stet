@@ -35,11 +35,19 @@ fn is_footer(text: Str) -> Bool {
   (page.strip_suffix("]") else return false).trim().to_int() is not none
 }
 
-// A header has columns, unlike the rest of a citation that's carried over from the page before.
+// A header has columns, or is just "Internet-Draft", a title and a date, unlike the rest of a
+// citation that's carried over from the page before.
 fn is_header(line: Str) -> Bool {
   lower = line.trim_start().lower_ascii()
-  (lower.starts_with("internet") or lower.starts_with("draft")) and lower.contains("  ")
+  has_usual_start = lower.starts_with("internet") or lower.starts_with("draft")
+  if has_usual_start and lower.contains("  ") { return true }
+
+  is_dated = line.words().last() is some(word) and is_year(word)
+  is_at_margin = not (line.starts_with(" ") or line.starts_with("["))
+  is_dated and is_at_margin and (line.contains("   ") or (has_usual_start and not line.has(',')))
 }
+
+fn is_year(word: Str) -> Bool { word.size == 4 and word.bytes.all(c => c.is_digit()) }
 
 // `number` is like "9.1" or "A", or is empty. `words` are the title's, in lower case.
 pub data Heading { number: Text, words: List<Text> }
@@ -66,6 +74,16 @@ fn is_section_number(word: Str) -> Bool {
   has_letter = parts.size > 1 and parts[0].size == 1 and parts[0][0] is 'A'..='Z'
   numbers = if has_letter { parts[1..] } else { parts[..] }
   numbers.all(part => 1 <= part.size <= 2 and part.bytes.all(c => c.is_digit()))
+}
+
+// "12 May 1981" reads as a heading, but is the end of an entry.
+pub fn Heading.has_date(self) -> Bool {
+  any at, word in @words { is_year(word) and (at == 0 or @words[at - 1] != "rfc") }
+}
+
+// Whether it's the next main section after the one that `other` is in, as 10 is after 9.1.
+pub fn Heading.is_next_after(self, other: Heading) -> Bool {
+  @number.to_int() is some(number) and other.number.cut('.').0.to_int() == number - 1
 }
 
 pub fn Heading.is_below(self, other: Heading) -> Bool { @number.starts_with("{other.number}.") }

@@ -55,6 +55,42 @@ test "a list may have subsections, and ends at any other heading" {
   expect listed(draft) == "RFC 1, RFC 2"
 }
 
+test "a line at the margin doesn't cut a list short" {
+  line = each(
+    "These too:",
+    "Other Bodies",
+    "A [Page 1]\n\u{c}\nTides        May 2026",
+    "A [Page 1]\n\u{c}\nInternet-Draft Tides May 2026",
+  )
+  draft = "9.  Normative References\n   [1] A, \"A\", RFC 1.\n{line}\n   [2] B, \"B\", draft-b."
+  expect required_by(draft) == Required { names: [:rfc(1), :draft("draft-b")] }
+}
+
+test "a numbered entry isn't taken for the next heading" {
+  entry = each(`1. A, "A", RFC 791.`, "1. draft-a", "1. Postel, IP, RFC 791")
+  expect required_by("9.  Normative References\n{entry}") fails Illegible {}
+}
+
+test "a heading that names an RFC ends a list" {
+  ending = each(
+    "10.  Changes since RFC 7525",
+    "10.  RFC 7525 and After",
+    "10.  Changes in 2026",
+    "Appendix A.  Changes in 2026",
+    "Appendix A.  draft-b",
+  )
+  expect required_by("9.  Normative References\n   None.\n{ending}\n   [I-D.a] is new.")
+    == Required { names: [] }
+}
+
+test "a word of an entry that begins a page isn't a heading" {
+  page_break = "\n\nA [Page 1]\n\u{c}\nInternet-Draft   A   2026\n\n"
+  entries = "   [RFC1] A, \"A\",{page_break}          WORD.\n\n   [I-D.b] B, \"B\"."
+  expect listed("9.  Normative References\n{entries.replace("WORD", "Informational")}")
+    == "RFC 1, draft-b"
+  expect listed("9.  Informative References\n{entries.replace("WORD", "Required")}") == ""
+}
+
 test "entries may be flush with their heading" {
   draft = """
     Normative References:
@@ -249,7 +285,7 @@ test "a whole draft requires just what's in its list, whatever the rest of it me
 
 test "an entry that can't be read is never passed over, and hides no other" (
   draft: Draft,
-  damaged: (u8, drawn_drafts.Damage, drawn_drafts.Cited),
+  damaged: drawn_drafts.Damaged,
 ) {
   found = required_by(Draft { ..draft, damaged }.text()) catch Illegible(_) {
     expect draft.expected().is_empty()

@@ -17,7 +17,7 @@ pub data Section {
 pub type Role = entry | note | loose
 
 // Only an entry's citation has a label.
-pub data Paragraph { role: Role, indent: Size, citation: Citation }
+pub data Paragraph { role: Role, indent: Size, citation: Citation, may_be_heading: Bool = false }
 
 pub fn Paragraph.is_real_entry(self) -> Bool { @role == :entry and not @citation.is_sentence() }
 
@@ -39,7 +39,8 @@ pub fn find(draft: Str) -> List<Section> {
   for line in outline.content_lines(draft) {
     heading = line.as_heading()
     is_below_references = outer is some(above) and heading.is_below(above)
-    kind = opened_kind(line, heading, is_below_references)
+    is_in_entry = is_open and found[found.size - 1].is_in_entry(line, heading)
+    kind = if is_in_entry { none } else { opened_kind(line, heading, is_below_references) }
     is_subsection = is_open and heading.is_below(found[found.size - 1].heading)
 
     // A subsection is of its section's kind, unless its heading says otherwise.
@@ -52,10 +53,15 @@ pub fn find(draft: Str) -> List<Section> {
       is_open = true
     } else if is_open {
       edit section = found[found.size - 1]
-      if section.is_heading(line, heading) { is_open = is_subsection } else { section.add(line) }
+      if section.is_heading(line, heading) {
+        is_open = is_subsection
+      } else {
+        section.add(line, heading)
+      }
     }
   }
 
+  for edit section in found { section.cut_at_heading() }
   found
 }
 
@@ -98,20 +104,61 @@ const closing_words: List<Text> = [
   "acknowledgments", "acknowledgements", "contributors", "author's", "authors'", "index",
 ]
 
-// In most drafts, entries are indented further than headings. In the others, a heading is known by
-// its number or its first word.
+// An entry's last word may begin a page, and be one such as "Informational".
+fn Section.is_in_entry(self, line: Line, heading: Heading) -> Bool {
+  last = @paragraphs.last() else return false
+  line.begins_page
+    and last.role != :loose
+    and line.indent > @entry_indent
+    and not last.citation.is_finished()
+    and not title_words(heading).has(:list)
+}
+
+// Whether the line is surely a heading, by its number or its words.
 fn Section.is_heading(self, line: Line, heading: Heading) -> Bool {
   if line.indent > @indent or line.text.starts_with("[") { return false }
-  is_date = heading.words.any(word => word.size == 4 and word.to_int() is not none)
-  (not heading.number.is_empty() and not is_date)
-    or line.indent < @entry_indent
+  if line.text.starts_with("Appendix ") and not heading.number.is_empty() { return true }
+  if cites(line, heading) {
+    return heading.is_next_after(@heading) and not citations.has_title(line.text)
+  }
+
+  (not heading.number.is_empty() and not heading.has_date())
     or (heading.words.first() is some(word) and closing_words.has(word))
+    or (line.indent < @entry_indent and title_words(heading).first() == :background)
+}
+
+// An entry may have a number in place of a label.
+fn cites(line: Line, heading: Heading) -> Bool {
+  text = line.text.trim_prefix(heading.number)
+  citations.has_title(text) or citations.lists_a_name(text)
+}
+
+// In most drafts, a list is indented further than headings. But a line that stands out may also be
+// a subheading, a remark or an odd page footer, so it's what follows that decides.
+fn Section.may_be_heading(self, line: Line, heading: Heading) -> Bool {
+  line.indent <= @indent
+    and line.indent < max(@entry_indent, @paragraphs.first()?.indent else 0)
+    and line.text.bytes.last() is not some('.' | ',' | ':')
+    and not cites(line, heading)
+}
+
+// Ends the list at the first possible heading that no full entry follows.
+fn Section.cut_at_heading(edit self) {
+  last_full = @paragraphs.find_last_where(each => {
+    body = each.citation.body
+    (each.is_real_entry() and not body.is_empty()) or citations.has_title(body)
+  })
+
+  start = if last_full is some(at) { at + 1 } else { 0 }
+  if @paragraphs[start..].find_where(each => each.may_be_heading) is some(at) {
+    @paragraphs.truncate(start + at)
+  }
 }
 
 // Less than this is more likely a slip than the indent of an entry's later lines.
 const min_hanging_indent = 3
 
-fn Section.add(edit self, line: Line) {
+fn Section.add(edit self, line: Line, heading: Heading) {
   is_below_entry = @paragraphs.last() is some(last) and last.role != :loose
 
   // A bracket that's further in continues an entry, as with "[Online]".
@@ -121,6 +168,9 @@ fn Section.add(edit self, line: Line) {
       and opened.cut(']') is (label, some(rest)) {
     @begin(:entry, line.indent, label.trim(), rest)
     @entry_indent = line.indent
+  } else if @may_be_heading(line, heading) {
+    @begin(:loose, line.indent, "", line.text)
+    @paragraphs[@paragraphs.size - 1].may_be_heading = true
   } else if @paragraphs.last() is some(last) and last.goes_on_to(line) {
     @paragraphs[@paragraphs.size - 1].citation.add_line(line.text)
   } else {
