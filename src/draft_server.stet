@@ -25,6 +25,11 @@ pub fn DraftServer.look_up(self, name: DraftName) -> Record {
 }
 
 fn DraftServer.follow_status(self, name: DraftName, status: Status) -> Record {
+  // A draft whose list was only read in part is a blocker.
+  claim if succeeds and result is :document(document) and document.required.is_partial {
+    document.problem is not none
+  }
+
   // A server may answer for an old name with the status of the new one.
   if status.name != name { return :moved(:draft(status.name)) }
 
