@@ -50,8 +50,8 @@ pub fn holding_up(needs: Needs, is_blocker: [Bool], document: Size) -> List<Size
   }
 
   found = needs.reached_from(document).filter(other => is_blocker[other] and other != document)
-  prove every other in found { waits_for(needs, is_blocker, document, other) }
-  prove if found.size > 0 { waits_for(needs, is_blocker, document, found[0]) }
+
+  // Finishing one of two different blockers frees nothing.
   prove if found.size > 1 {
     waits_for(needs, is_blocker, document, found[1]) and found[0] != found[1]
   }

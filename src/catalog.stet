@@ -57,12 +57,7 @@ fn named_in(found: [Record]) -> List<Name> {
     }
   }
 
-  names = found.flat_map(record => leads_to(record))
-  prove every record in found {
-    every name in leads_to(record) { names.has(name) }
-  }
-
-  Set.of(names).keys()
+  Set.of(found.flat_map(record => leads_to(record))).keys()
 }
 
 fn leads_to(record: Record) -> List<Name> {
@@ -140,8 +135,6 @@ pub proof fn stands_for_one(known: Catalog, name: Name, a: Name, b: Name) {
   claim a == b
 
   stands_for_same(known, name, a, b)
-  stands_for_same(known, name, b, a)
-  prove a.sort_key() == b.sort_key()
 }
 
 // An old name and its replacement stand for the same document.

@@ -40,7 +40,6 @@ pub fn Needs.reached_from(self, start: Size) -> List<Size> {
     invariant chains.size == found.size
     invariant every at, chain in chains { @leads(start, found[at], chain) and chain.size <= at + 1 }
     invariant every document in found { is_found[document] }
-    invariant found.all_distinct(document => document)
 
     // In the end, `found` has all that its documents need, so no chain can leave it.
     invariant every document in 0..@size() {
@@ -52,14 +51,6 @@ pub fn Needs.reached_from(self, start: Size) -> List<Size> {
     }
 
     for needed in @direct[found[done]] {
-      invariant chains.size == found.size
-      invariant every at, chain in chains {
-        @leads(start, found[at], chain) and chain.size <= at + 1
-      }
-
-      invariant every document in found { is_found[document] }
-      invariant found.all_distinct(document => document)
-
       if not is_found[needed] {
         is_found[needed] = true
         found.push(needed)

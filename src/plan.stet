@@ -106,8 +106,6 @@ fn unpublished(known: Catalog) -> List<Current> {
         is_published(known, name) or any each in pending { known.stands_for(name, each.name) }
       }
     }
-  } by {
-    catalog.stands_for_same(known, name, now, now)
   }
 
   pending

@@ -19,7 +19,6 @@ proof fn becomes_after(known: Catalog, name: Name, first: Steps, second: Steps) 
   start = max(first.count, 0)
   rest = Steps { count: max(second.count, 0) - start }
   steps_add_up(known, name, Steps { count: start }, rest)
-  prove known.after(known.after(name, first.count), rest.count) == known.after(name, second.count)
 }
 
 proof fn document_is_final(known: Catalog, name: Name) {
@@ -30,8 +29,6 @@ proof fn document_is_final(known: Catalog, name: Name) {
   prove every steps: Steps { known.after(name, steps.count) == name } by {
     stays(known, name, steps)
   }
-
-  prove known.after(name, Steps { count: 0 }.count) == name
 }
 
 proof fn stays(known: Catalog, name: Name, steps: Steps) {

@@ -26,7 +26,6 @@ proof fn trail_is_followed(known: Catalog, plan: Plan, from: Size, trail: [Name]
       catalog.renamed_counts_once(known, name, next)
     } else {
       catalog.stands_for_itself(known, name)
-      prove not is_published(known, name)
       prove every to in 0..plan.pending.size {
         every chain: [Size] {
           if known.stands_for(name, plan.pending[to].name)
