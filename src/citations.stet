@@ -22,9 +22,9 @@ pub fn Citation.documents(self) -> List<Name> {
 
 // Whether it ends with a full stop that isn't an author's initial.
 pub fn Citation.is_finished(self) -> Bool {
-  @body.words().last() is some(word)
-    and word.ends_with(".")
-    and not (word.size == 2 and word[0].is_letter())
+  // It's asked for each line, so it only looks at the end.
+  end = @body.last_bytes(3).bytes
+  end.ends_with(".") and not (end is [' ', initial, _] and initial.is_letter())
 }
 
 // The entry for a BCP or an STD has a paragraph for each of its RFCs.

@@ -51,7 +51,7 @@ threading.Thread(target=server.serve_forever, daemon=True).start()
 def run(exit_code, *drafts):
     url = f"http://127.0.0.1:{server.server_port}"
     settings = {**os.environ, "DRAFTS_URL": url, "RFCS_URL": url}
-    done = subprocess.run([os.environ["PROGRAM"], *drafts], env=settings, capture_output=True, text=True)
+    done = subprocess.run([os.environ["PROGRAM"], *drafts], env=settings, capture_output=True, text=True, timeout=60)
     assert (done.returncode, done.stderr) == (exit_code, ""), (done.returncode, done.stderr, done.stdout[:2000])
     return done.stdout
 
@@ -82,6 +82,11 @@ add_draft("draft-long", "approved", ["draft-tide-keys"], body=line * ((16 << 20)
 assert "draft-long: approved; held up by draft-tide-keys\n" in run(0, "draft-long")
 files["/text/draft-long-00.txt"] += line.encode() * 10
 assert "draft-long: approved (its text can't be fetched" in run(1, "draft-long")
+
+# A paragraph of that length in the list itself is read as quickly.
+add_draft("draft-wordy", "approved", ["draft-tide-keys"])
+files["/text/draft-wordy-00.txt"] += line.encode() * ((16 << 20) // len(line) - 10)
+assert "draft-wordy: approved; held up by draft-tide-keys\n" in run(0, "draft-wordy")
 
 # Each draft needs the ten before it, and only the first is unfinished.
 count = 5000
