@@ -21,6 +21,8 @@ pub fn unavailable(take problem: Text) -> Document { Document { stage: :unknown,
 
 pub fn Document.is_blocker(self) -> Bool {
   claim if @problem is not none { result }
+  claim if @stage is :active | :expired | :withdrawn | :unknown { result }
+  claim if @stage is :approved | :published and @problem is none { not result }
 
   @problem is not none or @stage is not (:approved | :published)
 }
@@ -28,6 +30,7 @@ pub fn Document.is_blocker(self) -> Bool {
 pub fn Document.is_published(self) -> Bool {
   // Nothing that blocks is ever passed over as published.
   claim if result { not @is_blocker() }
+  claim result == (@stage == :published and not @is_blocker())
 
   @stage == :published and @problem is none
 }
