@@ -8,6 +8,9 @@
   of ISO or the W3C, so it can't be fetched. It's a blocker, even if it came out long ago.
 - **Should a less mature document block?** SPEC.md only asks that it be published, so such a
   reference is a warning.
+- **What if it's unclear whether text in a list is a required reference?** Rules 1 and 6 pull apart
+  there. The program takes the side that the chair can see: the text counts as required, or makes its
+  draft a blocker. There's no override but to mend the draft.
 - **When is a draft finished?** Here, once it's approved. Every other draft is a blocker.
 
 ## Rules that must always hold
@@ -27,8 +30,8 @@
   list only if it has something like an entry, or if the draft has no better one. "[RFC793] defines
   TCP" is a sentence, and not an entry.
 - A list ends at a numbered heading, an appendix or a usual closing section. Any other line at the
-  margin ends it only if no full entry follows, so the entries under an unnumbered "Related Work"
-  count as required.
+  margin ends it only if no entry with more than a label follows, so the entries under an unnumbered
+  "Related Work" count as required.
 - An entry begins with a `[label]`. Other text in a required list makes its draft a blocker if it
   seems to cite something, by a title in quotes, a label that has no entry, or a number that isn't a
   section's or an RFC's. The entries that can be read are still followed.
