@@ -161,6 +161,26 @@ test "a section that only discusses the background reading is no list, even if t
   expect required_by(draft) == Required { names: [] }
 }
 
+test "a form's field or a change log doesn't make background reading block" {
+  mention = each(
+    "   Reference:\n      [I-D.b]",
+    "   Reference:\n      [RFCXXXX]",
+    "   Required:\n      [I-D.b] Section 2",
+    "5.1.  Changes to Normative References\n   [I-D.b] Now informative.\n   [I-D.c] Removed.",
+  )
+  expect listed("5.  Notes\n\n{mention}\n\n9.  Informative References\n   [I-D.b] B, \"B\".") == ""
+}
+
+test "no other section hides a plain list of references" {
+  other = each(
+    "\n   Required:\n      [RFC1] Section 3",
+    "A.1.  Changes to Normative References\n   [RFC1] Added.",
+    "A.1.  Normative References\n   [RFC1] A, \"A\".",
+  )
+  list = "9.  References\n   [RFC1] A, \"A\".\n   [I-D.b] B, \"B\"."
+  expect listed("{list}\nAppendix A.  Notes\n{other}") == "RFC 1, draft-b"
+}
+
 test "a list with an unusual title still counts" {
   entry = each(`[X] van Dijk, P., "A", RFC 2.`, "[X] van Dijk, A, RFC 2.", "[RFC2]")
   expect listed("8.  Normative References\n   [RFC1]\n9.  More Normative References\n   {entry}")
