@@ -45,9 +45,18 @@ pub table Topic | heading: Str {
   handling      | "#.  Handling of Normative References"
   changes       | "#.  Changes to Normative References"
   key_word      | "#.  Fields\n\n   REQUIRED"
+  form          | "#.  IANA Considerations\n\n   Reference:"
+  checklist     | "#.  Algorithms\n\n   Required:"
 }
 
-pub type Lists = required_first | background_first | unsorted
+// What follows a label that begins a line outside the lists.
+pub table Mention | rest: Str {
+  sentence        | " was written in 2001, before draft-tide-n7000 and"
+  alone           | ""
+  pointer         | " Section 2"
+}
+
+pub type Lists = required_first | background_first | unsorted | background_only
 
 // Text in a list that's no entry. It mentions only what has an entry in the other list, if
 // anything.
@@ -75,6 +84,7 @@ pub table Header | text: Str {
 pub data Draft {
   has_contents: Bool,
   body: [Topic?; 2],
+  mention: Mention,
   lists: Lists,
   required: [Cited?; 4],
   background: [Cited; 2],
@@ -85,8 +95,12 @@ pub data Draft {
   header: Header,
 }
 
+// A damaged entry needs a required list to be in.
+fn Draft.has_only_background(self) -> Bool { @lists == :background_only and @damaged is none }
+
 // The names that the draft requires, as a report shows them.
 pub fn Draft.expected(self) -> List<Text> {
+  if @has_only_background() { return [] }
   Set.of(@required.filter_map(each => each).map(cited => cited.name(cited.id(false)))).keys()
 }
 
@@ -101,7 +115,7 @@ fn Draft.discussion(self, topic: Topic, number: Str) -> Text {
   """
     {topic.heading.replace("#", number)}
 
-       [{labels[0]}] was written in 2001, before draft-tide-n7000 and
+       [{labels[0]}]{@mention.rest}
        [{labels[1]}].  RFC 7000 is only mentioned here.
     """
 }
@@ -143,14 +157,14 @@ fn Draft.references(self) -> List<Text> {
   (first, second) = match @lists {
     :required_first => ("8.  References\n\n8.1.  Normative", "8.2.  Informative")
     :background_first => ("8.  References\n\n8.1.  Informative", "8.2.  Normative")
-    :unsorted => ("8.", "9.  Informative")
+    :unsorted | :background_only => ("8.", "9.  Informative")
   }
 
   var one = required, two = background
   if @lists == :background_first { swap(edit one, edit two) }
   one.insert(0, "{first} References")
   two.insert(0, "{second} References")
-  one + two
+  if @has_only_background() { two } else { one + two }
 }
 
 const contents = """

@@ -24,6 +24,17 @@ fn required_in(found: [Section]) -> Required {
     }
   }
 
+  // Nor is a full entry in any other list that isn't background reading.
+  claim if succeeds {
+    every section in found {
+      every paragraph in section.paragraphs {
+        if section.kind != :background and paragraph.is_full_entry() {
+          every name in paragraph.citation.documents() { result.names.has(name) }
+        }
+      }
+    }
+  }
+
   // Nothing is required for being in the background reading.
   claim if succeeds {
     every name in result.names {

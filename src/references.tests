@@ -299,22 +299,24 @@ test "background reading is never required, wherever a page breaks" (
 test "a whole draft requires just what's in its list, whatever the rest of it mentions" (
   draft: Draft,
 ) {
-  found = required_by(Draft { ..draft, damaged: none }.text())
-  expect found.names.map(name => "{name}") == draft.expected() and not found.is_partial
+  whole = Draft { ..draft, damaged: none }
+  found = required_by(whole.text())
+  expect found.names.map(name => "{name}") == whole.expected() and not found.is_partial
 }
 
 test "an entry that can't be read is never passed over, and hides no other" (
   draft: Draft,
   damaged: drawn_drafts.Damaged,
 ) {
-  found = required_by(Draft { ..draft, damaged }.text()) catch Illegible(_) {
-    expect draft.expected().is_empty()
+  flawed = Draft { ..draft, damaged }
+  found = required_by(flawed.text()) catch Illegible(_) {
+    expect flawed.expected().is_empty()
     return
   }
 
   expect found.is_partial
   expect found.names.map(name => "{name}").filter(name => not name.contains("200"))
-    == draft.expected()
+    == flawed.expected()
 }
 
 test "a damaged draft doesn't crash the reader" (at: u16, length: u8, inserted: Text) {

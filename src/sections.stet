@@ -21,6 +21,12 @@ pub data Paragraph { role: Role, indent: Size, citation: Citation, may_be_headin
 
 pub fn Paragraph.is_real_entry(self) -> Bool { @role == :entry and not @citation.is_sentence() }
 
+// Whether it gives a title or a document's name, as a mention of its label wouldn't.
+pub fn Paragraph.is_full_entry(self) -> Bool {
+  @is_real_entry()
+    and (citations.has_title(@citation.body) or citations.lists_a_name(@citation.body))
+}
+
 // What a section looks like, from the least like a list to the most.
 pub type Look = prose | unclear | list
 
