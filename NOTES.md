@@ -24,11 +24,15 @@
 
 ## Other rules
 **References**
-- A reference is required if it's under a heading such as "Normative References". If a draft has
-  only a plain "References", all of those are required, with a warning.
+- A reference is required if it's under a heading such as "Normative References". All of a plain
+  "References" is required too, with a warning. Beside a list for required references, it counts only
+  if an entry in it is full, which means that it gives a title or a document's name.
 - A section with any other title about references, such as "Changes to Normative References", is a
   list only if it has something like an entry, or if the draft has no better one. "[RFC793] defines
   TCP" is a sentence, and not an entry.
+- A section is no list if all its labels have fuller entries elsewhere. Nor is a change log, or a
+  form's field such as an indented "Reference:", unless it has a full entry. Even then, "Reference:"
+  counts only in a draft with no other list.
 - A list ends at a numbered heading, an appendix or a usual closing section. Any other line at the
   margin ends it only if no entry with more than a label follows, so the entries under an unnumbered
   "Related Work" count as required.

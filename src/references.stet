@@ -46,7 +46,7 @@ fn required_in(found: [Section]) -> Required {
   }
 
   index = index_entries(found)
-  lists = required_lists(found, index)
+  lists = required_lists(found)
   paragraphs = paragraphs_of(lists)
   prove every section in found {
     every paragraph in section.paragraphs {
@@ -54,6 +54,15 @@ fn required_in(found: [Section]) -> Required {
     }
   } by {
     prove section.has_real_entry()
+    prove lists.has(section)
+  }
+
+  prove every section in found {
+    every paragraph in section.paragraphs {
+      if section.kind != :background and paragraph.is_full_entry() { paragraphs.has(paragraph) }
+    }
+  } by {
+    prove section.has_full_entry()
     prove lists.has(section)
   }
 
@@ -81,18 +90,21 @@ spec fn is_named_in(citation: Citation, name: Name) -> Bool {
 }
 
 // A section of the body may have a title like a list's. It mustn't add to the real list or hide it.
-fn required_lists(found: [Section], index: Index) -> List<Section> {
+fn required_lists(found: [Section]) -> List<Section> {
   claim every section in result { found.has(section) and section.kind != :background }
   claim every section in found {
     if section.kind == :required and section.has_real_entry() { result.has(section) }
   }
 
-  var lists =
-    found.filter(section => section.kind != :background and not index.is_discussion(section))
+  claim every section in found {
+    if section.kind != :background and section.has_full_entry() { result.has(section) }
+  }
+
+  var lists = found.filter(section => section.kind != :background)
   best = lists.map(section => Int(section.look())).max()
   lists.retain(section => Int(section.look()) == best)
-  if lists.any(section => section.kind == :required and section.has_real_entry()) {
-    lists.retain(section => section.kind == :required)
+  if lists.any(section => section.title == :sure and section.has_real_entry()) {
+    lists.retain(section => section.kind == :required or section.has_full_entry())
   }
 
   lists
@@ -107,12 +119,6 @@ fn index_entries(found: [Section]) -> Index {
     labels: Set.of(entries.map(entry => entry.citation.label)),
     names: Set.of(entries.flat_map(entry => entry.citation.documents())),
   }
-}
-
-// Whether it's prose, whose labels all have their entries elsewhere.
-fn Index.is_discussion(self, section: Section) -> Bool {
-  section.look() == :prose
-    and section.paragraphs.all(each => each.role != :entry or @labels.has(each.citation.label))
 }
 
 type Reading { names: List<Name>, is_partial: Bool = false }

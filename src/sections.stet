@@ -4,11 +4,15 @@ import ./outline { Heading, Line }
 
 pub type Kind = required | unsorted | background
 
+// How likely a section's title makes it that the section is a list. A `sure` one can't well be the
+// title of anything but required references. An `unlikely` one is a form's field or a change log's.
+pub type Title = sure | likely | unlikely
+
 pub data Section {
   kind: Kind,
   heading: Heading,
   indent: Size,
-  has_sure_title: Bool,  // it can't well be the title of anything but a list
+  title: Title,
   paragraphs: List<Paragraph> = [],
   entry_indent: Size = 0,
 }
@@ -31,16 +35,64 @@ pub fn Paragraph.is_full_entry(self) -> Bool {
 pub type Look = prose | unclear | list
 
 pub fn Section.look(self) -> Look {
-  has_title =
-    @paragraphs.any(each => each.role == :loose and citations.has_title(each.citation.body))
-  if @has_sure_title or @has_real_entry() or has_title { return :list }
+  if @title == :sure or @has_real_entry() or @has_unlabeled_title() { return :list }
   if @paragraphs.any(each => each.role == :entry) { :prose } else { :unclear }
 }
 
 pub fn Section.has_real_entry(self) -> Bool { @paragraphs.any(each => each.is_real_entry()) }
 
-pub fn find(draft: Str) -> List<Section> {
+pub fn Section.has_full_entry(self) -> Bool { @paragraphs.any(each => each.is_full_entry()) }
+
+pub fn find(draft: Str) -> List<Section> { without_mentions(candidates(draft)) }
+
+// The body of a draft may have a title like a list's, and lines that begin with labels.
+fn without_mentions(take found: List<Section>) -> List<Section> {
+  var fullest = Map<Text, Int>()
+  for section in found {
+    for paragraph in section.paragraphs {
+      edit fullness = fullest.get_or_insert(paragraph.citation.label, 0)
+      fullness = max(fullness, paragraph.fullness())
+    }
+  }
+
+  found.retain(section => not section.only_mentions(fullest))
+  if found.any(section => section.is_likely_list()) {
+    found.retain(section => section.kind != :unsorted or section.title != :unlikely)
+  }
+
+  found
+}
+
+fn Paragraph.fullness(self) -> Int {
+  if @is_full_entry() { 2 } else if @is_real_entry() { 1 } else { 0 }
+}
+
+// `fullest` says how full each label's best entry is, anywhere in the draft.
+fn Section.only_mentions(self, fullest: Map<Text, Int>) -> Bool {
+  if @title == :sure or @has_full_entry() { return false }
+  if @title == :unlikely and @kind != :background {
+    return not @paragraphs.first_items(1).any(each => citations.has_title(each.citation.body))
+  }
+
+  entries = @paragraphs.filter(each => each.role == :entry)
+  not entries.is_empty()
+    and entries.all(entry => entry.fullness() < fullest[entry.citation.label])
+    and not @has_unlabeled_title()
+}
+
+fn Section.has_unlabeled_title(self) -> Bool {
+  @paragraphs.any(each => each.role == :loose and citations.has_title(each.citation.body))
+}
+
+fn Section.is_likely_list(self) -> Bool {
+  @kind != :background and @title != :unlikely and @look() == :list
+}
+
+fn candidates(draft: Str) -> List<Section> {
   var found = List<Section>(), is_open = false
+
+  // the open section is under a heading with that word, or follows one
+  var is_in_references = false
   var outer: Heading? = none  // the latest plain "References"
   for line in outline.content_lines(draft) {
     heading = line.as_heading()
@@ -53,14 +105,23 @@ pub fn find(draft: Str) -> List<Section> {
     if kind is some(opened) and not (is_subsection and opened == :unsorted) {
       if opened == :unsorted { outer = heading }
       words = title_words(heading)
-      is_usual = not words.has(:other) and (words.has(:list) or is_open)
-      has_sure_title = opened == :required and (is_usual or is_below_references)
-      found.push(Section { kind: opened, heading, indent: line.indent, has_sure_title })
+      is_usual = not words.has(:other) and (words.has(:list) or is_in_references)
+      title: Title = if opened == :required and (is_usual or is_below_references) {
+        :sure
+      } else if is_field(line, heading) or heading.words.any(word => word.starts_with("change")) {
+        :unlikely
+      } else {
+        :likely
+      }
+
+      found.push(Section { kind: opened, heading, indent: line.indent, title })
       is_open = true
+      if words.has(:list) and title != :unlikely { is_in_references = true }
     } else if is_open {
       edit section = found[found.size - 1]
       if section.is_heading(line, heading) {
         is_open = is_subsection
+        if not is_open { is_in_references = false }
       } else {
         section.add(line, heading)
       }
@@ -104,6 +165,13 @@ fn opened_kind(line: Line, heading: Heading, is_below_references: Bool) -> Kind?
     (false, true) => :background
     (false, false) => if is_usual and words.has(:list) { :unsorted } else { none }
   }
+}
+
+// Whether it's like "Reference:" in a registration form, or "reference" in a data model.
+fn is_field(line: Line, heading: Heading) -> Bool {
+  line.indent > 0
+    and heading.number.is_empty()
+    and (line.text.ends_with(":") or (heading.words is [word] and word != "references"))
 }
 
 const closing_words: List<Text> = [
