@@ -66,6 +66,21 @@ test "a line at the margin doesn't cut a list short" {
   expect required_by(draft) == Required { names: [:rfc(1), :draft("draft-b")] }
 }
 
+test "a word or a subheading in a list doesn't lose the entries after it" {
+  rest = each(
+    "\n         Informational.\n\n   [I-D.b] B, \"B\".",
+    "\n   Reference:\n\n   [I-D.b] B, \"B\".",
+    "\nIndex of drafts:\n\n   [I-D.b] B, \"B\".",
+    "\nOther Bodies\n\n   [I-D.b]",
+  )
+  expect listed("9.  Normative References\n   [RFC1] A, \"A\".\n{rest}") == "RFC 1, draft-b"
+}
+
+test "a label with no entry isn't passed over for being in a note" {
+  note = "         This needs [I-D.b]."
+  expect required_by("9.  Normative References\n   [RFC1] A, \"A\".\n\n{note}").is_partial
+}
+
 test "a numbered entry isn't taken for the next heading" {
   entry = each(`1. A, "A", RFC 791.`, "1. draft-a", "1. Postel, IP, RFC 791")
   expect required_by("9.  Normative References\n{entry}") fails Illegible {}
