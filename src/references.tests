@@ -76,6 +76,23 @@ test "a word or a subheading in a list doesn't lose the entries after it" {
   expect listed("9.  Normative References\n   [RFC1] A, \"A\".\n{rest}") == "RFC 1, draft-b"
 }
 
+test "whatever else stands between two entries, both are required" {
+  heading = each("9.  References", "9.  Normative References")
+  (first, between) = each(
+    (`[RFC1] A, "A",`, "\nInformational."),
+    (`[RFC1] A, "A",`, "\nBackground reading."),
+    (`[RFC1] A, "A".`, "\n\n       Required."),
+    (`[RFC1] A, "A".`, "\n\n       Informational."),
+    (`[RFC1] A, "A".`, "\n\n   reference"),
+    (`[RFC1] A, "A".`, "\n\nIndex Formats"),
+    ("[RFC1]", "\n\nOther Bodies"),
+  )
+  indent = each("", "   ")
+  second = each("[I-D.b]", `[I-D.b] B, "B".`, "[2] draft-b")
+  found = required_by("{heading}\n\n{indent}{first}{between}\n\n{indent}{second}")
+  expect found.names == [:rfc(1), :draft("draft-b")]
+}
+
 test "a label with no entry isn't passed over for being in a note" {
   note = "         This needs [I-D.b]."
   expect required_by("9.  Normative References\n   [RFC1] A, \"A\".\n\n{note}").is_partial
