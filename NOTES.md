@@ -34,11 +34,12 @@
   form's field such as an indented "Reference:", unless it has a full entry. Even then, "Reference:"
   counts only in a draft with no other list.
 - A list ends at a numbered heading, an appendix or a usual closing section. Any other line at the
-  margin ends it only if no entry with more than a label follows, so the entries under an unnumbered
-  "Related Work" count as required.
+  margin ends it only if no entry follows, so the entries under an unnumbered "Related Work" count as
+  required.
 - An entry begins with a `[label]`. Other text in a required list makes its draft a blocker if it
   seems to cite something, by a title in quotes, a label that has no entry, or a number that isn't a
-  section's or an RFC's. The entries that can be read are still followed.
+  section's or an RFC's. A note that's indented below an entry may have numbers. The entries that can
+  be read are still followed.
 - An RFC or a draft that's named in a required list's prose is required, unless it has an entry in
   the background reading. A draft with no required references gets a warning.
 - An entry stands for the RFCs and drafts in its body, outside its title. Failing that, its label

@@ -61,7 +61,15 @@ pub type Lists = required_first | background_first | unsorted | background_only
 // Text in a list that's no entry. It mentions only what has an entry in the other list, if
 // anything.
 pub type Prose =
-  | remark | by_label | by_name | opening_label | note | at_margin | subheading | field | index
+  | remark
+  | by_label
+  | by_name
+  | opening_label
+  | note
+  | at_margin
+  | subheading
+  | field
+  | index
 
 // An entry whose label isn't one that can be read.
 pub table Damage | label: Str {

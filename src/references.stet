@@ -168,15 +168,14 @@ fn Index.read(self, paragraph: Paragraph) -> Reading {
   }
 
   if is_entry { return Reading { names: citation.documents() } }
-  if paragraph.role == :note {
-    return Reading { names: @unlisted(citation.drafts_and_rfcs()) }
-  }
 
   mentions = citations.mentions_in(citation.body)
-  Reading {
-    names: @unlisted(mentions.names),
-    is_partial: mentions.is_unclear or mentions.labels.any(label => not @labels.has(label)),
+  lacks_entry = mentions.labels.any(label => not @labels.has(label))
+  if paragraph.role == :note {
+    return Reading { names: @unlisted(citation.drafts_and_rfcs()), is_partial: lacks_entry }
   }
+
+  Reading { names: @unlisted(mentions.names), is_partial: mentions.is_unclear or lacks_entry }
 }
 
 fn Index.unlisted(self, mentioned: [Name]) -> List<Name> {

@@ -101,8 +101,9 @@ fn candidates(draft: Str) -> List<Section> {
     kind = if is_in_entry { none } else { opened_kind(line, heading, is_below_references) }
     is_subsection = is_open and heading.is_below(found[found.size - 1].heading)
 
-    // A subsection is of its section's kind, unless its heading says otherwise.
-    if kind is some(opened) and not (is_subsection and opened == :unsorted) {
+    // A subsection or a field is of its list's kind, unless its words say otherwise.
+    is_in_list = is_subsection or (is_in_references and is_field(line, heading))
+    if kind is some(opened) and not (is_in_list and opened == :unsorted) {
       if opened == :unsorted { outer = heading }
       words = title_words(heading)
       is_usual = not words.has(:other) and (words.has(:list) or is_in_references)
@@ -174,18 +175,26 @@ fn is_field(line: Line, heading: Heading) -> Bool {
     and (line.text.ends_with(":") or (heading.words is [word] and word != "references"))
 }
 
-const closing_words: List<Text> = [
-  "acknowledgments", "acknowledgements", "contributors", "author's", "authors'", "index",
-]
+// Whether it's one of the sections that usually come after the references, with no number.
+fn is_closing(heading: Heading) -> Bool {
+  match heading.words.map(word => word[..]) {
+    ["acknowledgments" | "acknowledgements" | "contributors" | "author's" | "authors'", ..] => true
+    ["index"] | ["change", "log" | "history"] => true
+    else => false
+  }
+}
 
-// An entry's last word may begin a page, and be one such as "Informational".
+// An entry's last word may have a line to itself, and be one such as "Informational".
 fn Section.is_in_entry(self, line: Line, heading: Heading) -> Bool {
   last = @paragraphs.last() else return false
-  line.begins_page
-    and last.role != :loose
-    and line.indent > @entry_indent
-    and not last.citation.is_finished()
-    and not title_words(heading).has(:list)
+  if last.role == :loose or title_words(heading).has(:list) { return false }
+
+  is_indented = line.indent > @entry_indent
+  if line.text.ends_with(".") and heading.number.is_empty() {
+    return is_indented or last.goes_on_to(line)
+  }
+
+  line.begins_page and is_indented and not last.citation.is_finished()
 }
 
 // Whether the line is surely a heading, by its number or its words.
@@ -197,8 +206,10 @@ fn Section.is_heading(self, line: Line, heading: Heading) -> Bool {
   }
 
   (not heading.number.is_empty() and not heading.has_date())
-    or (heading.words.first() is some(word) and closing_words.has(word))
-    or (line.indent < @entry_indent and title_words(heading).first() == :background)
+    or is_closing(heading)
+    or (line.indent < @entry_indent
+      and title_words(heading).first() == :background
+      and not @is_in_entry(line, heading))
 }
 
 // An entry may have a number in place of a label.
@@ -216,14 +227,12 @@ fn Section.may_be_heading(self, line: Line, heading: Heading) -> Bool {
     and not cites(line, heading)
 }
 
-// Ends the list at the first possible heading that no full entry follows.
+// Ends the list at the first possible heading that no entry follows.
 fn Section.cut_at_heading(edit self) {
-  last_full = @paragraphs.find_last_where(each => {
-    body = each.citation.body
-    (each.is_real_entry() and not body.is_empty()) or citations.has_title(body)
-  })
-
-  start = if last_full is some(at) { at + 1 } else { 0 }
+  last_entry = @paragraphs.find_last_where(
+    each => each.is_real_entry() or citations.has_title(each.citation.body)
+  )
+  start = if last_entry is some(at) { at + 1 } else { 0 }
   if @paragraphs[start..].find_where(each => each.may_be_heading) is some(at) {
     @paragraphs.truncate(start + at)
   }
