@@ -219,6 +219,28 @@ test "a list with an unusual title still counts" {
     == "RFC 1, RFC 2"
 }
 
+test "a list isn't lost for how its heading is written" {
+  heading = each(
+    "A.  Normative References",
+    "9.1.Normative References",
+    "9.  Normative\u{a0}References",
+    "9.  Nomative References",
+    "9.  Cited References",
+  )
+  expect listed("1.  Introduction\n\n{heading}\n\n   [I-D.a] A, \"A\".") == "draft-a"
+}
+
+test "background reading isn't required for how its heading is written" {
+  heading = each(
+    "B.  Informative References",
+    "Other Informative References",
+    "Additional Reading",
+    "9.2.  Non-Required References",
+  )
+  draft = "9.1.  Normative References\n\n   [RFC1]\n\n{heading}\n\n   [I-D.b] B, \"B\"."
+  expect listed(draft) == "RFC 1"
+}
+
 test "a list that's only partly legible says so" {
   other = each(
     `1. B, "B", RFC 2.`,
