@@ -315,6 +315,8 @@ table RequiredTitle | text: Str {
   capitals          | "NORMATIVE REFERENCES"
   required          | "Required References"
   bracketed         | "References (Normative)"
+  cited             | "Normative References Cited"
+  unbreakable       | "Normative\u{a0}References"
 }
 
 table BackgroundTitle | text: Str {
@@ -322,6 +324,21 @@ table BackgroundTitle | text: Str {
   informational       | "Informational References"
   non_normative       | "Non-Normative References"
   reading             | "Background Reading"
+  other               | "Other Informative References"
+  suggested           | "Suggested Further Reading"
+  negated             | "Informative References (Not Normative)"
+}
+
+// What comes before the titles of two sections.
+table Numbering | first: Str    | second: Str {
+  indented      | "   "         | "   "
+  decimal       | "8.1.  "      | "8.2.  "
+  unspaced      | "8.1."        | "8.2."
+  bracketed     | "1)  "        | "2)  "
+  lettered      | "A.  "        | "B.  "
+  roman         | "IX.  "       | "X.  "
+  annex         | "Annex A.  "  | "Annex B.  "
+  section       | "Section 9: " | "Section 10: "
 }
 
 type Number = Int where 1 <= it <= 20
@@ -330,7 +347,7 @@ test "background reading is never required, wherever a page breaks" (
   required: List<Number>,
   background: List<Number>,
   titles: (RequiredTitle, BackgroundTitle),
-  is_numbered: Bool,
+  numbering: Numbering,
   is_background_first: Bool,
   break_after: u8,
 ) {
@@ -339,7 +356,7 @@ test "background reading is never required, wherever a page breaks" (
 
   var lines: List<Text> = ["8.  References", ""]
   for at, (title, numbers) in sections {
-    lines.append([if is_numbered { "8.{at + 1}.  {title}" } else { "   {title}" }, ""])
+    lines.append(["{if at == 0 { numbering.first } else { numbering.second }}{title}", ""])
     for number in numbers {
       lines.append(["   [X]  Author, A., \"About RFC 99\", RFC", "        {number}, 2001.", ""])
     }
@@ -348,6 +365,14 @@ test "background reading is never required, wherever a page breaks" (
   page_break = "\nAuthor   Expires 2027   [Page 4]\n\u{c}\nInternet-Draft   A   May 2026\n"
   lines.insert(Int(break_after) % lines.size, page_break)
   expect required_by(lines.join("\n")).names == Set.of(required).keys().map(n => Name.rfc(n))
+}
+
+test "a draft's only list is found, whatever it's called" (draft: Draft, letters: [u8; 12]) {
+  title = letters.map(letter => "{Char('a' + letter % 26)}").join("")
+  plain = Draft { ..draft, lists: :unsorted, body: [none, none], appendix: none, damaged: none }
+  cites_series = plain.expected().any(name => not name.starts_with("\""))
+  found = required_by(plain.text().replace("\n8. References", "\n8. {title}"))
+  if cites_series { expect found.names.map(name => "{name}") == plain.expected() }
 }
 
 test "a whole draft requires just what's in its list, whatever the rest of it mentions" (
