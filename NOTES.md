@@ -27,12 +27,14 @@
 - A reference is required if it's under a heading such as "Normative References". All of a plain
   "References" is required too, with a warning. Beside a list for required references, it counts only
   if an entry in it is full, which means that it gives a title or a document's name.
-- A section with any other title about references, such as "Changes to Normative References", is a
+- A section with another title about normative references, such as "Normative W3C References", is a
   list only if it has something like an entry, or if the draft has no better one. "[RFC793] defines
   TCP" is a sentence, and not an entry.
 - A section is no list if all its labels have fuller entries elsewhere. Nor is a change log, or a
-  form's field such as an indented "Reference:", unless it has a full entry. Even then, "Reference:"
-  counts only in a draft with no other list.
+  form's field such as an indented "Reference:", unless it has a full entry that no list has. Even
+  then, "Reference:" counts only in a draft with no other list.
+- If a draft has no list but background reading, full entries for drafts or RFCs under any other
+  heading count as a plain "References". If it has one, they're ignored, as is "9.3. Other References".
 - A list ends at a numbered heading, an appendix or a usual closing section. Any other line at the
   margin ends it only if no entry follows, so the entries under an unnumbered "Related Work" count as
   required.

@@ -61,7 +61,7 @@ pub fn Line.as_heading(self) -> Heading {
   (number, title) = if parts is [first, rest] and (is_appendix or is_section_number(first)) {
     (first.trim_suffix("."), rest)
   } else {
-    ("", @text)
+    ("", without_odd_number(@text))
   }
 
   words = title.trim_suffix(".").split_in(title_separators).filter(word => not word.is_empty())
@@ -74,6 +74,26 @@ fn is_section_number(word: Str) -> Bool {
   has_letter = parts.size > 1 and parts[0].size == 1 and parts[0][0] is 'A'..='Z'
   numbers = if has_letter { parts[1..] } else { parts[..] }
   numbers.all(part => 1 <= part.size <= 2 and part.bytes.all(c => c.is_digit()))
+}
+
+const decimal_characters = ascii_set("0123456789.")
+const roman_characters = ascii_set("IVX")
+
+// "Annex B", "B.", "IX." and "9)" may number a heading, but are too often something else to end a
+// list by themselves.
+fn without_odd_number(text: Str) -> Str {
+  if text.words_n(3) is ["Section" | "Annex", _, title] { return title }
+  if text.words_n(2) is [first, title]
+      and (first.strip_suffix(".") else first.strip_suffix(")")) is some(mark)
+      and (is_section_number(mark)
+        or mark.size == 1
+        or mark.bytes.all(c => roman_characters.has(c))) {
+    return title
+  }
+
+  // In "9.1.References", the space is missing.
+  end = text.skip(0, decimal_characters)
+  if text[..end].ends_with(".") and is_section_number(text[..end]) { text[end..] } else { text }
 }
 
 // "12 May 1981" reads as a heading, but is the end of an entry.

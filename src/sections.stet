@@ -6,7 +6,8 @@ pub type Kind = required | unsorted | background
 
 // How likely a section's title makes it that the section is a list. A `sure` one can't well be the
 // title of anything but required references. An `unlikely` one is a form's field or a change log's.
-pub type Title = sure | likely | unlikely
+// Entries that are under no title that's known make a section whose title is `missing`.
+pub type Title = sure | likely | unlikely | missing
 
 pub data Section {
   kind: Kind,
@@ -43,21 +44,17 @@ pub fn Section.has_real_entry(self) -> Bool { @paragraphs.any(each => each.is_re
 
 pub fn Section.has_full_entry(self) -> Bool { @paragraphs.any(each => each.is_full_entry()) }
 
-pub fn find(draft: Str) -> List<Section> { without_mentions(candidates(draft)) }
+pub fn find(draft: Str) -> List<Section> {
+  // Word processors put in spaces and hyphens that don't break.
+  without_mentions(candidates(draft.replace("\u{a0}", " ").replace("\u{2011}", "-")))
+}
 
 // The body of a draft may have a title like a list's, and lines that begin with labels.
 fn without_mentions(take found: List<Section>) -> List<Section> {
-  var fullest = Map<Text, Int>()
-  for section in found {
-    for paragraph in section.paragraphs {
-      edit fullness = fullest.get_or_insert(paragraph.citation.label, 0)
-      fullness = max(fullness, paragraph.fullness())
-    }
-  }
-
-  found.retain(section => not section.only_mentions(fullest))
+  listed = Listed(found)
+  found.retain(section => not listed.is_only_mentioned_in(section))
   if found.any(section => section.is_likely_list()) {
-    found.retain(section => section.kind != :unsorted or section.title != :unlikely)
+    found.retain(section => section.kind != :unsorted or section.is_titled_like_list())
   }
 
   found
@@ -67,54 +64,77 @@ fn Paragraph.fullness(self) -> Int {
   if @is_full_entry() { 2 } else if @is_real_entry() { 1 } else { 0 }
 }
 
-// `fullest` says how full each label's best entry is, anywhere in the draft.
-fn Section.only_mentions(self, fullest: Map<Text, Int>) -> Bool {
-  if @title == :sure or @has_full_entry() { return false }
-  if @title == :unlikely and @kind != :background {
-    return not @paragraphs.first_items(1).any(each => citations.has_title(each.citation.body))
+// How full each label's best entry is, in the sections that are titled like lists.
+type Listed { fullest: Map<Text, Int> }
+
+fn Listed.new(found: [Section]) -> Listed {
+  var fullest = Map<Text, Int>()
+  for section in found {
+    if not section.is_titled_like_list() { continue }
+    for paragraph in section.paragraphs {
+      edit fullness = fullest.get_or_insert(paragraph.citation.label, 0)
+      fullness = max(fullness, paragraph.fullness())
+    }
   }
 
-  entries = @paragraphs.filter(each => each.role == :entry)
-  not entries.is_empty()
-    and entries.all(entry => entry.fullness() < fullest[entry.citation.label])
-    and not @has_unlabeled_title()
+  Listed { fullest }
 }
+
+fn Listed.fullness(self, paragraph: Paragraph) -> Int {
+  @fullest.get(paragraph.citation.label) else 0
+}
+
+fn Listed.is_only_mentioned_in(self, section: Section) -> Bool {
+  if not section.is_titled_like_list() { return not @lacks_entry_of(section) }
+  if section.title == :sure or section.has_unlabeled_title() { return false }
+
+  entries = section.paragraphs.filter(each => each.role == :entry)
+  not entries.is_empty() and entries.all(entry => entry.fullness() < @fullness(entry))
+}
+
+// An example or a table may have brackets and quotes too, so an entry has to name a draft or an RFC
+// unless it comes right after a title.
+fn Listed.lacks_entry_of(self, section: Section) -> Bool {
+  any at, each in section.paragraphs {
+    is_new = each.is_full_entry() and @fullness(each) < each.fullness()
+    if at == 0 and section.title != :missing {
+      is_new or (each.role == :loose and citations.has_title(each.citation.body))
+    } else {
+      is_new and not each.citation.drafts_and_rfcs().is_empty()
+    }
+  }
+}
+
+fn Section.is_titled_like_list(self) -> Bool { @kind == :background or @title is :sure | :likely }
 
 fn Section.has_unlabeled_title(self) -> Bool {
   @paragraphs.any(each => each.role == :loose and citations.has_title(each.citation.body))
 }
 
 fn Section.is_likely_list(self) -> Bool {
-  @kind != :background and @title != :unlikely and @look() == :list
+  @kind != :background and @is_titled_like_list() and @look() == :list
 }
 
 fn candidates(draft: Str) -> List<Section> {
   var found = List<Section>(), is_open = false
-
-  // the open section is under a heading with that word, or follows one
-  var is_in_references = false
-  var outer: Heading? = none  // the latest plain "References"
+  var is_in_references = false  // no other heading has come since a list's
+  var outer: Heading? = none    // the latest plain "References"
   for line in outline.content_lines(draft) {
     heading = line.as_heading()
     is_below_references = outer is some(above) and heading.is_below(above)
     is_in_entry = is_open and found[found.size - 1].is_in_entry(line, heading)
     kind = if is_in_entry { none } else { opened_kind(line, heading, is_below_references) }
     is_subsection = is_open and heading.is_below(found[found.size - 1].heading)
+    is_in_list = is_in_references or (is_open and found[found.size - 1].title == :missing)
 
     // A subsection or a field is of its list's kind, unless its words say otherwise.
-    is_in_list = is_subsection or (is_in_references and is_field(line, heading))
-    if kind is some(opened) and not (is_in_list and opened == :unsorted) {
+    is_part = is_subsection or (is_in_list and is_field(line, heading))
+    if kind is some(opened) and not (is_part and opened == :unsorted) {
       if opened == :unsorted { outer = heading }
       words = title_words(heading)
-      is_usual = not words.has(:other) and (words.has(:list) or is_in_references)
-      title: Title = if opened == :required and (is_usual or is_below_references) {
-        :sure
-      } else if is_field(line, heading) or heading.words.any(word => word.starts_with("change")) {
-        :unlikely
-      } else {
-        :likely
-      }
-
+      is_usual = is_usual_title(words) and (words.has(:list) or is_in_references)
+      is_sure = opened == :required and (is_usual or is_below_references)
+      title: Title = if is_sure { :sure } else { doubtful_title(line, heading) }
       found.push(Section { kind: opened, heading, indent: line.indent, title })
       is_open = true
       if words.has(:list) and title != :unlikely { is_in_references = true }
@@ -126,6 +146,9 @@ fn candidates(draft: Str) -> List<Section> {
       } else {
         section.add(line, heading)
       }
+    } else if line.follows_gap and line.text.starts_with("[") {
+      found.push(untitled_section(line, heading))
+      is_open = true
     }
   }
 
@@ -133,7 +156,19 @@ fn candidates(draft: Str) -> List<Section> {
   found
 }
 
-type TitleWord = list | required | background | other
+fn doubtful_title(line: Line, heading: Heading) -> Title {
+  is_change_log = heading.words.any(word => word.starts_with("change"))
+  if is_change_log or is_field(line, heading) { :unlikely } else { :likely }
+}
+
+fn untitled_section(first: Line, as_heading: Heading) -> Section {
+  heading = Heading { number: "", words: [] }
+  var section = Section { kind: :unsorted, heading, indent: first.indent, title: :missing }
+  section.add(first, as_heading)
+  section
+}
+
+type TitleWord = list | required | background | filler | other
 
 table meaning(word: Str) -> TitleWord {
   "references" or "reference"            => :list
@@ -141,12 +176,24 @@ table meaning(word: Str) -> TitleWord {
   "informative" or "informational" or "nonnormative" => :background
   "background" or "further" or "reading" => :background
   "bibliography" or "uris"               => :background
+  "and" or "additional" or "cited"       => :filler
+  "other" or "suggested"                 => :filler
   else                                   => :other
 }
 
 fn title_words(heading: Heading) -> List<TitleWord> {
-  title = heading.words.join(" ").replace("non normative", "nonnormative")
+  var title = heading.words.join(" ")
+  for negated in ["non normative", "not normative", "non required"] {
+    title = title.replace(negated, "nonnormative")
+  }
+
   title.words().map(word => meaning(word))
+}
+
+// "Other References" doesn't say which kind they are, and "Other Required" could be about anything.
+fn is_usual_title(words: [TitleWord]) -> Bool {
+  is_plain = words.has(:background) or (words.has(:required) and words.has(:list))
+  not words.has(:other) and (is_plain or not words.has(:filler))
 }
 
 // The kind of list that the line is the heading of, if any.
@@ -155,7 +202,7 @@ fn opened_kind(line: Line, heading: Heading, is_below_references: Bool) -> Kind?
   words = title_words(heading)
 
   // A line that isn't plainly a heading could be prose, so it has to have one of the usual titles.
-  is_usual = not words.has(:other)
+  is_usual = is_usual_title(words)
   is_plain_heading = line.indent == 0 and not heading.number.is_empty()
   if not (is_plain_heading or (is_usual and (line.follows_gap or line.indent == 0))) { return none }
   if not (is_usual or is_below_references or words.has(:list)) { return none }
