@@ -48,6 +48,20 @@ test "the body counts first, then the label, and then an address" {
   expect cited("A", [`"A", <https://x.example/doc/draft-a-`, "b-01/#top>."]) == "draft-a-b"
 }
 
+test "a draft or an RFC isn't missed for what's around its name" {
+  body = each("IETF RFC 2119, 1997.", "BCP 14 RFC 2119.", "https://x.example/rfc2119.txt.")
+  expect cited("1", [`B, "Key words",`, body]) == "RFC 2119"
+  expect cited("1", [`"DNS", RFC 1034 and RFC 1035.`]) == "RFC 1034 + RFC 1035"
+  expect cited("RFC793", [`"TCP", <draft-a-01.txt>.`]) == "draft-a"
+  expect cited("RFC793", [`"TCP", Work in Progress -`, "draft-a-01."]) == "draft-a"
+}
+
+test "a title may have quotes in it, or be wrapped at a dash" {
+  expect cited("A", [`W3C, "Use of "RFC 822" Dates", 2004.`]) == `"Use of "RFC 822" Dates"`
+  expect cited("A", [`ISO, "Codes -`, `Dates", 2004.`]) == `"Codes - Dates"`
+  expect cited("RFC793", [`A, "TCP, draft-a-01, "work in progress".`]) == "draft-a"
+}
+
 test "any other entry is an outside document" {
   expect cited("U", [`Unicode, "The Unicode`, `Standard", 2024.`]) == `"The Unicode Standard"`
   expect cited("ISO", ["ISO 8601,   see also RFC 3339"]) == `"ISO 8601, see also RFC 3339"`
