@@ -68,4 +68,48 @@ test "any other entry is an outside document" {
   expect cited("RFCXXXX", []) == `"RFCXXXX"`
 }
 
+table Title | text: Str {
+  plain     | "Tide Tables"
+  dashed    | "Codes - Tides -- Part 2 / Real-Time"
+  naming    | "Tides, RFC 99, and draft-z-01"
+  quoting   | `The "RFC 99" and "draft-z" Formats`
+  ending    | `Notes on ("Tides"), "RFC 99"`
+}
+
+// What follows an entry's title. It stands for an outside document if it `names` none.
+table Details | text: Str                                        | names: Str {
+  series      | "BCP 7, RFC 793, DOI 10.17487/RFC0793"           | "RFC 793"
+  run_on      | "STD 7 RFC 793"                                  | "RFC 793"
+  publisher   | "IETF RFC 793 (September 1981)"                  | "RFC 793"
+  spelled_out | "Request for Comments: 793"                      | "RFC 793"
+  pair        | "RFC 793 and RFC 794"                            | "RFC 793 + RFC 794"
+  draft       | "Work in Progress, Internet-Draft, draft-a-b-03" | "draft-a-b"
+  dashed      | "Work in Progress - draft-a-b-03"                | "draft-a-b"
+  angled      | "<draft-a-b-03.txt>"                             | "draft-a-b"
+  quoted      | `"draft-a-b-03"`                                 | "draft-a-b"
+  address     | "<https://x.example/doc/draft-a-b/>"             | "draft-a-b"
+  bare        | "https://x.example/doc/draft-a-b-03.txt"         | "draft-a-b"
+  standard    | "ISO 8601, see also RFC 99"                      | ""
+}
+
+// A line may end at any space, or after a hyphen or a slash inside a word.
+fn wrapped(text: Str, width: Int) -> List<Text> {
+  var lines: List<Text> = [""]
+  for at, byte in text.bytes {
+    edit line = lines[lines.size - 1]
+    line.push_char(Char(byte))
+    is_in_word = byte is '-' | '/' and text.get(at + 1) is some(next) and next.is_letter()
+    if line.size >= width and (byte == ' ' or is_in_word) { lines.push("") }
+  }
+
+  lines
+}
+
+test "an entry stands for the same documents, whatever its title and wherever it's wrapped" {
+  (title, details) = (each(Title.all), each(Details.all))
+  lines = wrapped("Author, A., \"{title.text}\", {details.text}, 2004.", each(1, 9, 20, 30, 200))
+  expect cited("1", lines.map(line => line[..]))
+    == if details.names.is_empty() { "\"{title.text}\"" } else { details.names }
+}
+
 test "any text can be read" (label: Text, line: Text) { expect cited(label, [line]) != "" }
