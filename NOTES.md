@@ -46,6 +46,8 @@
   the background reading. A draft with no required references gets a warning.
 - An entry stands for the RFCs and drafts in its body, outside its title. Failing that, its label
   decides, and then its address. Any other entry is an outside document, which goes by its title.
+- An RFC in an entry has to follow a comma, with nothing between but words like "IETF" or "BCP 14".
+  So "updates RFC 822" is a remark. A draft's name may stand alone in quotes or angle brackets.
 - A citation's revision is ignored, and the current one is read. Two digits at the end of a name are
   taken for a revision, so a name that really ends in two has to be written with its revision.
 - The references of an expired or withdrawn draft are followed. Those of an RFC aren't.

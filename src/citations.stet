@@ -5,10 +5,16 @@ import ./names { DraftName, Name, RfcNumber }
 // rest.
 pub data Citation { label: Text, body: Text }
 
-// Adds the entry's next line. A name or an address that's wrapped breaks after a hyphen or a slash.
+// Adds the entry's next line.
 pub fn Citation.add_line(edit self, line: Str) {
-  if not (@body.is_empty() or @body.ends_with("-") or @body.ends_with("/")) { @body.push(' ') }
+  if not (@body.is_empty() or is_in_word(@body)) { @body.push(' ') }
   @body.add(line.words().list().join(" ").replace("“", "\"").replace("”", "\""))
+}
+
+// A name or an address that's wrapped breaks after a hyphen or a slash. A dash is a word by itself.
+fn is_in_word(text: Str) -> Bool {
+  (text.ends_with("-") or text.ends_with("/"))
+    and not [" -", " --", " /"].any(dash => text.ends_with(dash))
 }
 
 // An entry for a BCP or an STD may stand for several documents.
@@ -47,22 +53,31 @@ pub fn Citation.is_sentence(self) -> Bool {
 pub fn lists_a_name(text: Str) -> Bool {
   text.split(',').any(field => {
     words = words_of(field)
-    leading_rfc(words) is not none or names.parse_draft(words.first() else "") is not none
+    not leading_rfcs(words).is_empty() or names.parse_draft(words.first() else "") is not none
   })
 }
 
 // The body is trusted before the label, since authors keep a label when they update its entry.
 pub fn Citation.drafts_and_rfcs(self) -> List<Name> {
-  details = split_off_spans(split_off_spans(@body, '"', '"').rest, '<', '>')
-  in_body = details.rest.split(',').list().flat_map(field => named_in_field(field))
-  if not in_body.is_empty() { return in_body }
+  quoted = split_off_quotes(@body)
+  details = split_off_spans(quoted.rest, '<', '>')
+  fields = details.rest.split(',').list()
+  enclosed =
+    (quoted.spans + details.spans).filter_map(span => Name.draft(try names.parse_draft(span)))
+  in_body = fields.flat_map(field => named_in_field(field)) + enclosed
+  if not in_body.is_empty() { return Set.of(in_body).keys() }
   if named_by_label(@label) is some(name) { return [name] }
-  details.spans.filter_map(address => named_by_address(address))
+
+  bare = details.rest.words().filter(word => word.contains("://"))
+  addresses = details.spans + bare.map(word => "{word.trim_end_chars(closing_punctuation)}")
+  addresses.filter_map(address => named_by_address(address))
 }
+
+const closing_punctuation = ascii_set(".,;)")
 
 // Labels such as [1] differ from draft to draft, so an outside document goes by its title.
 fn Citation.title(self) -> Text {
-  if split_off_spans(@body, '"', '"').spans.first() is some(title) and not title.is_blank() {
+  if split_off_quotes(@body).spans.first() is some(title) and not title.is_blank() {
     return title.trim().trim_suffix(",")
   }
 
@@ -82,6 +97,30 @@ fn split_off_spans(text: Str, open: Ascii, close: Ascii) -> Split {
 
   split.rest.add(left)
   split
+}
+
+// The same for quotes. Inside a title, one that begins a word opens a quotation of its own.
+fn split_off_quotes(text: Str) -> Split {
+  var split = Split { spans: [], rest: "" }, depth = 0, done = 0, opened = 0
+  for at, byte in text.bytes {
+    if byte != '"' { continue }
+    if depth == 0 { opened = at }
+    depth += if depth == 0 or begins_word(text, at) { 1 } else { -1 }
+    if depth == 0 {
+      split.spans.push(text[opened + 1..at])
+      split.rest.add("{text[done..opened]},")
+      done = at + 1
+    }
+  }
+
+  split.rest.add(text[done..])
+  split
+}
+
+fn begins_word(text: Str, quote: Size) -> Bool {
+  text.get(quote - 1) is some(' ' | '(')
+    and text.get(quote + 1) is some(next)
+    and (next.is_letter() or next.is_digit())
 }
 
 const word_separators = ascii_set(" ();:")
@@ -119,9 +158,10 @@ pub fn mentions_in(sentence: Str) -> Mentions {
 // An RFC has to begin its field, since one that's further in is a remark, as in "obsoletes RFC
 // 822".
 fn named_in_field(field: Str) -> List<Name> {
-  words = words_of(field)
+  abbreviated = field.replace("Request for Comments", "RFC")
+  words = words_of(abbreviated)
   drafts = words.filter_map(word => Name.draft(try names.parse_draft(word)))
-  if leading_rfc(words) is some(number) { [Name.rfc(number)] + drafts } else { drafts }
+  leading_rfcs(words).map(number => Name.rfc(number)) + drafts
 }
 
 fn words_of(field: Str) -> List<Str> {
@@ -130,8 +170,27 @@ fn words_of(field: Str) -> List<Str> {
     .filter(word => not word.is_empty())
 }
 
-fn leading_rfc(words: [Str]) -> RfcNumber? {
-  names.parse_rfc(words.first_items(2).join(" ")) else names.parse_rfc(words.first() else "")
+// Reads "RFC 793", and also "IETF RFC 793" or "STD 13 RFC 1034 and RFC 1035".
+fn leading_rfcs(words: [Str]) -> List<RfcNumber> {
+  var found = List<RfcNumber>(), left = words
+  while left is [first, ..] {
+    word = first.lower_ascii()
+    if left.size > 1 and names.parse_rfc("{first} {left[1]}") is some(number) {
+      found.push(number)
+      left = left[2..]
+    } else if names.parse_rfc(first) is some(number) {
+      found.push(number)
+      left = left[1..]
+    } else if left.size > 1 and word[..] is "bcp" | "std" | "fyi" and left[1].to_int() is not none {
+      left = left[2..]
+    } else if word[..] is "ietf" | "internet" or (word == "and" and not found.is_empty()) {
+      left = left[1..]
+    } else {
+      break
+    }
+  }
+
+  found
 }
 
 fn named_by_label(label: Str) -> Name? {
