@@ -267,6 +267,24 @@ test "prose doesn't take the place of the entry above it" {
   expect listed("{draft}9.  Informative References\n   [I-D.b]") == `"Dates"`
 }
 
+test "a remark at the end of an entry is prose too" {
+  ending = each("2004.  It's", "2004.\n      It's", "<https://iso.example>\n\n      It's")
+  draft = "8.  Normative References\n   [ISO] ISO, \"Dates\", {ending} profiled in draft-b.\n"
+  expect listed(draft) == `"Dates", draft-b`
+  expect listed("{draft}9.  Informative References\n   [I-D.b]") == `"Dates"`
+}
+
+test "an entry's own draft isn't taken for a remark" {
+  body = each(
+    `A, "A". Work in Progress draft-b.`,
+    `A, "A", May 2026. Internet-Draft draft-b.`,
+    `A, "A", 2026. Expired, draft-b.`,
+    `A, 2026. A Guide draft-b.`,
+    `A, "Tides 2004. A Guide" draft-b.`,
+  )
+  expect listed("8.  Normative References\n   [1] {body}") == "draft-b"
+}
+
 test "a document that's only named in a list's prose is required" {
   prose = each("Only draft-b is needed.", "It needs <https://drafts.example/draft-b-01>.")
   expect required_by("9.  Normative References\n   {prose}")
