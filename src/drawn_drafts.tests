@@ -98,6 +98,7 @@ pub data Draft {
   required: [Cited?; 4],
   background: [Cited; 2],
   prose: [(u8, Prose)?; 2],
+  has_remarks: Bool,  // each required entry ends with a word on the background reading
   damaged: Damaged?,
   appendix: Topic?,
   page_breaks: [u8?; 2],
@@ -152,6 +153,13 @@ fn insert_after(edit paragraphs: List<Text>, at: u8, paragraph: Str) {
 
 fn Draft.references(self) -> List<Text> {
   var required = @required.filter_map(each => each).map(cited => entry(cited, false))
+  if @has_remarks {
+    for at, edit each in required {
+      reading = @background[at % 2]
+      each.add("\n{prose_about(:note, reading, reading.id(true))}")
+    }
+  }
+
   if required.is_empty() { required.push("   None.") }
   var background = @background.map(cited => entry(cited, true))
   for (at, prose) in @prose.filter_map(each => each) {
