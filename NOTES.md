@@ -43,7 +43,10 @@
   section's or an RFC's. A note that's indented below an entry may have numbers. The entries that can
   be read are still followed.
 - An RFC or a draft that's named in a required list's prose is required, unless it has an entry in
-  the background reading. A draft with no required references gets a warning.
+  the background reading. A sentence after an entry's date or address is prose too, unless it begins
+  with the name or with words like "Work in Progress". In such a remark or a note, an RFC counts only
+  as it would in an entry.
+- A draft with no required references gets a warning.
 - An entry stands for the RFCs and drafts in its body, outside its title. Failing that, its label
   decides, and then its address. Any other entry is an outside document, which goes by its title.
 - An RFC in an entry has to follow a comma, with nothing between but words like "IETF" or "BCP 14".

@@ -1,5 +1,6 @@
 // Works out which documents one entry in a list of references stands for.
 import ./names { DraftName, Name, RfcNumber }
+import ./outline
 
 // In `[RFC2119] Bradner, S., "Key words", RFC 2119.`, the label is RFC2119 and the body is the
 // rest.
@@ -31,6 +32,36 @@ pub fn Citation.is_finished(self) -> Bool {
   // It's asked for each line, so it only looks at the end.
   end = @body.last_bytes(3).bytes
   end.ends_with(".") and not (end is [' ', initial, _] and initial.is_letter())
+}
+
+// Takes off a closing remark that names a draft, as in `ISO, "Dates", 2004. See draft-a.`
+pub fn Citation.split_off_remark(edit self) -> Text? {
+  var start = @body.size
+  for at in reverse 1..@body.size {
+    if not (@body[at] is 'A'..='Z' and could_end_entry(@body[..at])) { continue }
+    if is_part_of_entry(@body[at..start]) { break }
+    start = at
+  }
+
+  remark = "{@body[start..]}"
+  is_cited = @body[..start].has('"') or lists_a_name(@body[..start])
+  if not is_cited or named_in_field(remark.replace(",", " ")).is_empty() { return none }
+  @body.truncate(start - 1)
+  remark
+}
+
+// An entry ends with a title, an address or a year.
+fn could_end_entry(text: Str) -> Bool {
+  if text.ends_with("> ") { return true }
+  rest = text.strip_suffix(". ") else return false
+  rest.ends_with("\"") or rest.ends_with(">") or outline.is_year(rest.last_bytes(4))
+}
+
+fn is_part_of_entry(sentence: Str) -> Bool {
+  has_title(sentence)
+    or sentence.count("\"") % 2 == 1
+    or lists_a_name(sentence)
+    or ["Work", "Internet", "IETF", "Available"].any(word => sentence.starts_with(word))
 }
 
 // The entry for a BCP or an STD has a paragraph for each of its RFCs.

@@ -47,7 +47,7 @@ fn is_header(line: Str) -> Bool {
   is_dated and is_at_margin and (line.contains("   ") or (has_usual_start and not line.has(',')))
 }
 
-fn is_year(word: Str) -> Bool { word.size == 4 and word.bytes.all(c => c.is_digit()) }
+pub fn is_year(word: Str) -> Bool { word.size == 4 and word.bytes.all(c => c.is_digit()) }
 
 // `number` is like "9.1" or "A", or is empty. `words` are the title's, in lower case.
 pub data Heading { number: Text, words: List<Text> }

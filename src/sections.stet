@@ -152,7 +152,11 @@ fn candidates(draft: Str) -> List<Section> {
     }
   }
 
-  for edit section in found { section.cut_at_heading() }
+  for edit section in found {
+    section.cut_at_heading()
+    section.set_remarks_apart()
+  }
+
   found
 }
 
@@ -282,6 +286,17 @@ fn Section.cut_at_heading(edit self) {
   start = if last_entry is some(at) { at + 1 } else { 0 }
   if @paragraphs[start..].find_where(each => each.may_be_heading) is some(at) {
     @paragraphs.truncate(start + at)
+  }
+}
+
+// A draft that a remark names mustn't take the place of what its entry cites.
+fn Section.set_remarks_apart(edit self) {
+  for paragraph in replace(edit @paragraphs, []) {
+    @paragraphs.push(paragraph)
+    if paragraph.role == :entry
+        and @paragraphs[@paragraphs.size - 1].citation.split_off_remark() is some(remark) {
+      @begin(:note, paragraph.indent, "", remark)
+    }
   }
 }
 
