@@ -60,3 +60,23 @@ test "a text with no length is trusted only if it reaches the authors' addresses
   expect read_text("draft-a", text, true) fails Problem { reason: "its text may have been cut off" }
   expect read_text("draft-a", "{text}\nAuthor's Address\n", true).names == [:rfc(1)]
 }
+
+test "a file that was cut short on the server isn't trusted, though its length is right" {
+  contents = "Table of Contents\n\n   1.  References . . . 2\n   Author's Address . . . 3\n\n"
+  expect read_text("draft-a", "{contents}{text}", false) fails Problem {
+    reason: "its text may have been cut off",
+  }
+}
+
+test "a whole text is trusted, however its last section is titled" {
+  title = each("10.  Authors' Addresses", "Author’s Address", "Editors' Addresses")
+  expect read_text("draft-a", "{text}\n{title}\n", true).names == [:rfc(1)]
+}
+
+test "the text of a draft with a longer name isn't this one's" {
+  expect read_text(
+    "draft-a",
+    text.replace("draft-a", each("draft-ab", "draft-a-bis")),
+    false,
+  ) fails Problem { reason: "what the server sent isn't its plain text" }
+}
