@@ -1,3 +1,4 @@
+import ./drawn_drafts { Draft }
 import ./names { Name }
 
 const text = "Internet-Draft\ndraft-a-03\n\n1.  Normative References\n\n   [RFC1]\n"
@@ -79,4 +80,22 @@ test "the text of a draft with a longer name isn't this one's" {
     text.replace("draft-a", each("draft-ab", "draft-a-bis")),
     false,
   ) fails Problem { reason: "what the server sent isn't its plain text" }
+}
+
+// Before the end of its table of contents, a text looks like that of a draft with no references.
+test "wherever a draft is cut after its contents, it's refused or has all its references" (
+  draft: Draft,
+  kept: u16,
+  has_no_length: Bool,
+) {
+  whole = Draft { ..draft, has_contents: true, damaged: none }
+  lines = whole.text().lines()
+  last = lines.find_where(line => line.contains("Author's Address")) else panic("it has contents")
+  end = last + 1 + Int(kept) % (lines.size - last)
+  found = read_text("draft-tide-core", lines[..end].join("\n"), has_no_length) catch Problem(_) {
+    expect end < lines.size
+    return
+  }
+
+  expect found.names.map(name => "{name}") == whole.expected()
 }

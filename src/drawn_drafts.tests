@@ -192,6 +192,7 @@ const contents = """
      8.  References  . . . . . . . . . . . . . . . . . . . . . . . . .   2
        8.1.  Normative References  . . . . . . . . . . . . . . . . . .   2
        8.2.  Informative References  . . . . . . . . . . . . . . . . .   3
+     Author's Address  . . . . . . . . . . . . . . . . . . . . . . . .   4
   """
 
 pub fn Draft.text(self) -> Text {
