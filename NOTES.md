@@ -73,4 +73,5 @@
 - Eight calls are made at a time. Each has 20 seconds, and up to three attempts if the server is busy
   or doesn't answer. Up to five redirects are followed, and only below the server's address.
 - A text can't be used if it's over 16 MiB, is HTML, or lacks its own name or the words
-  "Internet-Draft". One that's sent with no length has to reach the authors' addresses.
+  "Internet-Draft". It has to reach the authors' addresses if it's sent with no length, or if its
+  table of contents lists them.

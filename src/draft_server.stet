@@ -5,6 +5,7 @@ import ./documents { Document, Record, Stage }
 import ./fetching { Problem }
 import ./maturity
 import ./names { DraftName, RfcNumber }
+import ./outline
 import ./references { Illegible, Required }
 
 pub data DraftServer { api: web.Client }
@@ -71,24 +72,39 @@ fn DraftServer.required_by(self, status: Status) -> Required {
 }
 
 // An error page or half a text would seem to require nothing, and so make the draft look ready.
-fn read_text(name: DraftName, text: Str, may_be_cut_off: Bool) -> Required {
+fn read_text(name: DraftName, text: Str, has_no_length: Bool) -> Required {
   lower = text.lower_ascii()
   has_title_page =
-    lower.contains(name) and (lower.contains("internet-draft") or lower.contains("internet draft"))
+    has_name(lower, name) and (lower.contains("internet-draft") or lower.contains("internet draft"))
   if not has_title_page or text.trim_start().starts_with("<") {
     fail Problem { reason: "what the server sent isn't its plain text" }
   }
 
-  if may_be_cut_off and not has_last_section(lower) {
-    fail Problem { reason: "its text may have been cut off" }
-  }
+  if is_cut_off(text, has_no_length) { fail Problem { reason: "its text may have been cut off" } }
 
   references.required_by(text) catch Illegible(_) {
     fail Problem { reason: "its list of references can't be read" }
   }
 }
 
-// The addresses come after the references. In the table of contents, they're indented.
-fn has_last_section(lower: Str) -> Bool {
-  lower.contains("\nauthor's address") or lower.contains("\nauthors' addresses")
+const other_characters = ascii_set_where(c => not names.name_characters.has(c))
+
+// The name has to be whole, since draft-a-bis is another draft than draft-a.
+fn has_name(lower: Str, name: DraftName) -> Bool {
+  lower.split_in(other_characters).any(word => {
+    word.starts_with(name) and (word == name or names.parse_draft(word.trim_suffix(".")) == name)
+  })
+}
+
+// The addresses come after the references. A text has to reach them if it was sent with no length,
+// or if its table of contents lists them.
+fn is_cut_off(text: Str, has_no_length: Bool) -> Bool {
+  titles = outline.content_lines(text).filter(line => line.names_addresses())
+  if has_no_length {
+    return not titles.any(line => line.indent == 0 and not line.is_in_contents())
+  }
+
+  // A table of contents may have no page numbers, but then its lines are indented and run together.
+  not titles.is_empty()
+    and titles.all(line => line.is_in_contents() or (line.indent > 0 and not line.follows_gap))
 }

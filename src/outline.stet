@@ -114,3 +114,14 @@ pub fn Line.is_in_contents(self) -> Bool {
     and last.is_digit()
     and (@text.contains("..") or @text.contains(". ."))
 }
+
+const page_number_characters = ascii_set("0123456789. ")
+
+// Whether it's a title such as "Authors' Addresses", here or in the table of contents.
+pub fn Line.names_addresses(self) -> Bool {
+  if not @text.lower_ascii().contains("address") { return false }
+
+  title = Line { ..self, text: @text.trim_end_chars(page_number_characters) }
+  title.as_heading().words is [whose, "address" | "addresses"]
+    and (whose.starts_with("author") or whose.starts_with("editor"))
+}
