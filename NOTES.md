@@ -11,6 +11,15 @@
 - **What if it's unclear whether text in a list is a required reference?** Rules 1 and 6 pull apart
   there. The program takes the side that the chair can see: the text counts as required, or makes its
   draft a blocker. There's no override but to mend the draft.
+- **May a draft be ready if no required references were found in it?** Here it may, with a warning,
+  since some drafts have none. But so may a text that's cut before the end of its contents, an error
+  message that names the draft, or a draft whose only list is a "Bibliography". It could block instead.
+- **Does a list under a title that doesn't say its kind count?** Beside a required list, a numbered
+  "Other References" or "Related Work" is ignored with no warning, and an unnumbered one is required.
+- **Is a status with another draft's name a rename?** Here it is, so that redirects work. A server that
+  sends the wrong status can then make a draft look ready. It could have to say `replaced` instead.
+- **Should an unfinished circle be ranked as one blocker?** Here its drafts are ranked one by one, so
+  none of them frees what waits for the whole circle.
 - **When is a draft finished?** Here, once it's approved. Every other draft is a blocker.
 
 ## Rules that must always hold
@@ -34,7 +43,7 @@
   form's field such as an indented "Reference:", unless it has a full entry that no list has. Even
   then, "Reference:" counts only in a draft with no other list.
 - If a draft has no list but background reading, full entries for drafts or RFCs under any other
-  heading count as a plain "References". If it has one, they're ignored, as is "9.3. Other References".
+  heading count as a plain "References".
 - A list ends at a numbered heading, an appendix or a usual closing section. Any other line at the
   margin ends it only if no entry follows, so the entries under an unnumbered "Related Work" count as
   required.
@@ -48,7 +57,8 @@
   as it would in an entry.
 - A draft with no required references gets a warning.
 - An entry stands for the RFCs and drafts in its body, outside its title. Failing that, its label
-  decides, and then its address. Any other entry is an outside document, which goes by its title.
+  decides, and then its address. Any other entry is an outside document, which goes by its title. So
+  two with one title count as one.
 - An RFC in an entry has to follow a comma, with nothing between but words like "IETF" or "BCP 14".
   So "updates RFC 822" is a remark. A draft's name may stand alone in quotes or angle brackets.
 - A citation's revision is ignored, and the current one is read. Two digits at the end of a name are
