@@ -34,7 +34,7 @@ pub fn Citation.is_finished(self) -> Bool {
   end.ends_with(".") and not (end is [' ', initial, _] and initial.is_letter())
 }
 
-// Takes off a closing remark that names a draft, as in `ISO, "Dates", 2004. See draft-a.`
+// Takes off a closing remark that names a document, as in `ISO, "Dates", 2004. See draft-a.`
 pub fn Citation.split_off_remark(edit self) -> Text? {
   var start = @body.size
   for at in reverse 1..@body.size {
@@ -43,11 +43,11 @@ pub fn Citation.split_off_remark(edit self) -> Text? {
     start = at
   }
 
-  remark = "{@body[start..]}"
+  remark = Citation { label: "", body: @body[start..] }
   is_cited = @body[..start].has('"') or lists_a_name(@body[..start])
-  if not is_cited or named_in_field(remark.replace(",", " ")).is_empty() { return none }
+  if not is_cited or remark.drafts_and_rfcs().is_empty() { return none }
   @body.truncate(start - 1)
-  remark
+  remark.body
 }
 
 // An entry ends with a title, an address or a year.
@@ -61,7 +61,7 @@ fn is_part_of_entry(sentence: Str) -> Bool {
   has_title(sentence)
     or sentence.count("\"") % 2 == 1
     or lists_a_name(sentence)
-    or ["Work", "Internet", "IETF", "Available"].any(word => sentence.starts_with(word))
+    or ["Work", "Internet", "IETF", "Available", "URL"].any(word => sentence.starts_with(word))
 }
 
 // The entry for a BCP or an STD has a paragraph for each of its RFCs.
@@ -186,8 +186,7 @@ pub fn mentions_in(sentence: Str) -> Mentions {
   found
 }
 
-// An RFC has to begin its field, since one that's further in is a remark, as in "obsoletes RFC
-// 822".
+// An RFC has to lead its field, since one that's further in is a remark, as in "obsoletes RFC 822".
 fn named_in_field(field: Str) -> List<Name> {
   abbreviated = field.replace("Request for Comments", "RFC")
   words = words_of(abbreviated)

@@ -269,7 +269,8 @@ test "prose doesn't take the place of the entry above it" {
 
 test "a remark at the end of an entry is prose too" {
   ending = each("2004.  It's", "2004.\n      It's", "<https://iso.example>\n\n      It's")
-  draft = "8.  Normative References\n   [ISO] ISO, \"Dates\", {ending} profiled in draft-b.\n"
+  name = each("draft-b", "<https://drafts.example/draft-b>", "https://drafts.example/draft-b")
+  draft = "8.  Normative References\n   [ISO] ISO, \"Dates\", {ending} profiled in {name}.\n"
   expect listed(draft) == `"Dates", draft-b`
   expect listed("{draft}9.  Informative References\n   [I-D.b]") == `"Dates"`
 }
@@ -279,6 +280,7 @@ test "an entry's own draft isn't taken for a remark" {
     `A, "A". Work in Progress draft-b.`,
     `A, "A", May 2026. Internet-Draft draft-b.`,
     `A, "A", 2026. Expired, draft-b.`,
+    `A, "A", 2026. URL: <https://drafts.example/draft-b>.`,
     `A, 2026. A Guide draft-b.`,
     `A, "Tides 2004. A Guide" draft-b.`,
   )
