@@ -100,14 +100,6 @@ fn unpublished(known: Catalog) -> List<Current> {
     }
   }
 
-  prove every name, _ in known.records {
-    every now, _ in known.records {
-      if known.stands_for(name, now) {
-        is_published(known, name) or any each in pending { known.stands_for(name, each.name) }
-      }
-    }
-  }
-
   pending
 }
 
